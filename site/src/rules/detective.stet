@@ -1,0 +1,94 @@
+// How the detective decides. She's given a portrait and the guests' faces, and nothing else, so she
+// can't know who the thief is.
+import ./face { Face, Feature, steps_between, steps_in }
+
+// If the two best matches are within this many steps of each other, she won't accuse either.
+pub const near_tie = 2
+
+// The two guests who look most like a portrait, by their places in the lineup.
+pub data Finding { nearest: Size, runner_up: Size, lead: Int }
+
+pub fn Finding.accused(self) -> Size? {
+  if @lead > near_tie { @nearest } else { none }
+}
+
+pub fn examine(portrait: Face, lineup: [Face]) -> Finding {
+  require lineup.size >= 2
+
+  claim result.nearest < lineup.size and result.runner_up < lineup.size
+  claim result.nearest != result.runner_up
+  claim result.lead >= 0
+  claim result.lead
+    == steps_between(portrait, lineup[result.runner_up])
+      - steps_between(portrait, lineup[result.nearest])
+  claim every other in 0..lineup.size {
+    other == result.nearest
+      or steps_between(portrait, lineup[other]) >= steps_between(portrait, lineup[result.runner_up])
+  }
+
+  // She accuses a guest exactly when nobody else comes near to matching as well.
+  claim every guest in 0..lineup.size {
+    (result.accused() == some(guest)) == stands_out(guest, portrait, lineup)
+  }
+
+  steps = lineup.map(face => steps_between(portrait, face))
+  (nearest, runner_up) = two_lowest(steps)
+  Finding { nearest, runner_up, lead: steps[runner_up] - steps[nearest] }
+}
+
+pub spec fn stands_out(guest: Int, portrait: Face, lineup: [Face]) -> Bool {
+  require 0 <= guest < lineup.size
+
+  every other in 0..lineup.size {
+    other == guest
+      or steps_between(portrait, lineup[other]) - steps_between(portrait, lineup[guest]) > near_tie
+  }
+}
+
+// Returns the places of the lowest number and the next lowest.
+fn two_lowest(numbers: [Int]) -> (Size, Size) {
+  require numbers.size >= 2
+  claim result.0 < numbers.size and result.1 < numbers.size and result.0 != result.1
+  claim numbers[result.0] <= numbers[result.1]
+  claim every i in 0..numbers.size { i == result.0 or numbers[i] >= numbers[result.1] }
+
+  var lowest: Size = 0, next: Size = 1
+  if numbers[1] < numbers[0] { (lowest, next) = (1, 0) }
+  for at in 2..numbers.size {
+    invariant lowest < at and next < at and lowest != next and numbers[lowest] <= numbers[next]
+    invariant every i in 0..at { i == lowest or numbers[i] >= numbers[next] }
+
+    if numbers[at] < numbers[lowest] {
+      (lowest, next) = (at, lowest)
+    } else if numbers[at] < numbers[next] {
+      next = at
+    }
+  }
+
+  (lowest, next)
+}
+
+// How many steps one feature of the portrait counts toward a guest and away from their rival. It's
+// negative if the feature looks more like the rival's.
+pub data Clue { feature: Feature, weight: Int }
+
+// Returns a clue for each feature, with the strongest first.
+pub fn clues(portrait: Face, guest: Face, rival: Face) -> List<Clue> {
+  // The clues account for the whole of the guest's lead.
+  claim result.sum(clue => clue.weight)
+    == steps_between(portrait, rival) - steps_between(portrait, guest)
+  claim every i in 1..result.size { result[i - 1].weight >= result[i].weight }
+
+  var found = List<Clue>()
+  for at, feature in Feature.all {
+    invariant found.sum(clue => clue.weight)
+      == Feature.all[..at].sum(done => steps_in(done, portrait, rival))
+        - Feature.all[..at].sum(done => steps_in(done, portrait, guest))
+
+    weight = steps_in(feature, portrait, rival) - steps_in(feature, portrait, guest)
+    found.push(Clue { feature, weight })
+  }
+
+  found.sort_by(clue => -clue.weight)
+  found
+}
