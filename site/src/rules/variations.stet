@@ -1,0 +1,71 @@
+// The six faces that a witness chooses among. They're made from the portrait and from dice, and
+// this file knows nothing of the party, so they can't lead the witness toward the thief.
+import random { Rng }
+import ./face { Face, Feature, Level, top_level }
+
+pub const offer_count = 6
+
+// The early rounds each try out two features, so that there's never too much to compare at once.
+const themes: List<(Feature, Feature)> = [
+  (:hair_length, :hair_color),
+  (:head, :curls),
+  (:eyes, :eyebrows),
+  (:nose, :mouth),
+  (:ears, :freckles),
+]
+
+// After the themes comes one round about the whole face. A witness can ask for more of those.
+pub const planned_rounds = themes.size + 1
+
+const nudges_per_offer = 3
+
+// Rounds count from 0. This is none if the round is about the whole face.
+pub fn theme_of(round: Int) -> (Feature, Feature)? { themes.get(round) }
+
+pub fn variations(portrait: Face, round: Int, take dice: Rng) -> List<Face> {
+  claim result.size == offer_count
+
+  if theme_of(round) is some((first, second)) {
+    explore(portrait, first, second, edit dice)
+  } else {
+    refine(portrait, edit dice)
+  }
+}
+
+// A scale has six levels besides the portrait's, so each of them is offered exactly once.
+fn explore(portrait: Face, first: Feature, second: Feature, edit dice: Rng) -> List<Face> {
+  firsts = other_levels(portrait.level(first), edit dice)
+  seconds = other_levels(portrait.level(second), edit dice)
+  List.filled_by(offer_count, i => portrait.adjusted(first, firsts[i]).adjusted(second, seconds[i]))
+}
+
+fn other_levels(current: Level, edit dice: Rng) -> List<Level> {
+  var levels = List<Level>()
+  for level in 0..=top_level {
+    if level != current { levels.push(level) }
+  }
+
+  dice.shuffle(edit levels)
+  levels
+}
+
+// The offers take turns through the features, so no two are alike, and every feature gets a try.
+fn refine(portrait: Face, edit dice: Rng) -> List<Face> {
+  features = dice.sample(Feature.all, Feature.all.size)
+  var offers = List.filled(offer_count, portrait)
+  for turn in 0..offer_count * nudges_per_offer {
+    invariant offers.size == offer_count
+
+    feature = features[turn % features.size]
+    edit offer = offers[turn / nudges_per_offer]
+    offer = offer.adjusted(feature, nudged(portrait.level(feature), edit dice))
+  }
+
+  offers
+}
+
+// Moves one or two steps, and turns round if that would run off the scale.
+fn nudged(level: Level, edit dice: Rng) -> Level {
+  steps = [-2, -1, -1, 1, 1, 2][dice.below(6)]
+  Level.of(level + steps) else Level(level - steps)
+}
