@@ -1,4 +1,4 @@
-// The six faces that a witness chooses among. They're made from the portrait and from dice, and
+// The six faces that a witness chooses among. They're made from the portrait and a seed, and
 // this file knows nothing of the party, so they can't lead the witness toward the thief.
 import random { Rng }
 import ./face { Face, Feature, Level, top_level }
@@ -22,9 +22,10 @@ const nudges_per_offer = 3
 // Rounds count from 0. This is none if the round is about the whole face.
 pub fn theme_of(round: Int) -> (Feature, Feature)? { themes.get(round) }
 
-pub fn variations(portrait: Face, round: Int, take dice: Rng) -> List<Face> {
+pub fn variations(portrait: Face, round: Int, seed: Int) -> List<Face> {
   claim result.size == offer_count
 
+  var dice = random.stream(seed, round)
   if theme_of(round) is some((first, second)) {
     explore(portrait, first, second, edit dice)
   } else {

@@ -1,9 +1,8 @@
-import random
 import ./face { steps_between, steps_in }
 
 test "the offers all differ from each other and from the portrait" (portrait: Face, seed: u32) {
   round = each(0..8)
-  offers = variations(portrait, round, random.new(seed))
+  offers = variations(portrait, round, seed)
   expect Set.of(offers + [portrait]).size == 7
 }
 
@@ -13,7 +12,7 @@ test "a themed round shows every level of two features, and leaves the rest" (
 ) {
   round = each(0..5)
   (first, second) = theme_of(round) else panic("the first five rounds have themes")
-  faces = variations(portrait, round, random.new(seed)) + [portrait]
+  faces = variations(portrait, round, seed) + [portrait]
   for feature in Feature.all {
     levels = Set.of(faces.map(face => face.level(feature)))
     expect levels.size == if feature == first or feature == second { 7 } else { 1 }
@@ -27,7 +26,7 @@ test "every feature has a themed round" {
 }
 
 test "a whole-face round makes three small changes in each offer" (portrait: Face, seed: u32) {
-  offers = variations(portrait, planned_rounds - 1, random.new(seed))
+  offers = variations(portrait, planned_rounds - 1, seed)
   for offer in offers {
     expect Feature.all.count(feature => steps_in(feature, offer, portrait) > 0) == 3
     expect steps_between(offer, portrait) <= 6

@@ -1,0 +1,60 @@
+// One case, from the glimpse at the door to the accusation.
+import ./detective { Finding }
+import ./party { Party }
+import ./sketchbook { Move, Sketchbook }
+
+pub type Stage = glimpse | sketching | handed_in
+
+pub type Action = lose_sight | sketch(Move) | hand_in
+
+pub type Game {
+  pub readonly party: Party,
+  pub readonly book: Sketchbook,
+  pub readonly stage: Stage,
+}
+
+// The seed is for the variations. It has to be drawn afresh, and not worked out from the party.
+pub fn Game.new(take party: Party, seed: u32) -> Game {
+  Game { party, book: Sketchbook(seed), stage: :glimpse }
+}
+
+// This is the only way to change a Game. An action that comes at the wrong stage does nothing.
+pub fn Game.act(edit self, action: Action) {
+  // The thief and the lineup are fixed.
+  claim identical(@party, old @party)
+
+  // There's no second look, and no touching up once the lineup has been seen.
+  claim Int(@stage) >= Int(old @stage)
+  claim if old @stage != :sketching { identical(@book, old @book) }
+
+  match (@stage, action) {
+    (:glimpse, :lose_sight) => @stage = :sketching
+    (:sketching, :sketch(move)) => @book.apply(move)
+    (:sketching, :hand_in) => @stage = :handed_in
+    else => {}
+  }
+}
+
+pub fn Game.finding(self) -> Finding { detective.examine(@book.portrait(), @party.faces) }
+
+fn after(game: Game, action: Action) -> Game {
+  var next = game
+  next.act(action)
+  next
+}
+
+// Two witnesses who act alike have the same drafts and the same offers, whoever the thief is.
+pub proof fn sketching_ignores_the_party(one: Game, other: Game, action: Action) {
+  require identical(one.book, other.book) and one.stage == other.stage
+
+  claim identical(after(one, action).book, after(other, action).book)
+  claim after(one, action).book.offers() == after(other, action).book.offers()
+  claim after(one, action).stage == after(other, action).stage
+}
+
+// The same portrait gets the same finding, whoever the thief is and however it was drawn.
+pub proof fn the_detective_sees_only_the_portrait(one: Game, other: Game) {
+  require one.book.portrait() == other.book.portrait() and one.party.faces == other.party.faces
+
+  claim one.finding() == other.finding()
+}

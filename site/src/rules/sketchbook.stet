@@ -1,0 +1,110 @@
+// The witness's drafts. A draft is never erased or drawn over, so going back to one is exact. Like
+// the variations, this file knows nothing of the party.
+import ./face { Face, Feature, Level, plain_face }
+import ./variations { offer_count, planned_rounds, variations }
+
+// How a draft came about.
+pub type Origin = blank | picked | adjusted(Feature)
+
+// `parent` is the draft that this one was made from, and `round` counts the picks that led to it.
+pub data Draft { face: Face, origin: Origin, parent: Size, round: Int }
+
+pub type Offer = Int where 0 <= it < offer_count
+
+pub type Move =
+  | pick(Offer)
+  | keep_mine
+  | deal_again
+  | adjust(Feature, Level)
+  | turn_to(draft: Size)
+  | go_back
+
+pub type Sketchbook {
+  pub readonly drafts: List<Draft>,
+  pub readonly open_at: Size,
+  seed: u32,
+
+  // How many times the witness has asked for six more, in each round.
+  redeals: Map<Int, Int>,
+}
+  claim @open_at < @drafts.size
+  claim @drafts[0] == first_draft
+  claim every i in 1..@drafts.size { @drafts[i].parent < i }
+
+const first_draft = Draft { face: plain_face, origin: :blank, parent: 0, round: 0 }
+
+pub fn Sketchbook.new(seed: u32) -> Sketchbook {
+  Sketchbook { drafts: [first_draft], open_at: 0, seed, redeals: Map() }
+}
+
+pub fn Sketchbook.portrait(self) -> Face { @drafts[@open_at].face }
+
+pub fn Sketchbook.round(self) -> Int { @drafts[@open_at].round }
+
+pub fn Sketchbook.has_done_rounds(self) -> Bool { @round() >= planned_rounds }
+
+pub fn Sketchbook.can_go_back(self) -> Bool { @open_at != 0 }
+
+pub fn Sketchbook.offers(self) -> List<Face> {
+  variations(@portrait(), @round(), @seed + (@redeals.get(@round()) else 0))
+}
+
+pub fn Sketchbook.apply(edit self, move: Move) {
+  spec before = old self
+
+  // No move ever changes or loses a draft.
+  claim @drafts.size >= before.drafts.size
+  claim every i, draft in before.drafts { @drafts[i] == draft }
+
+  claim @portrait() == match move {
+    :pick(offer) => before.offers()[offer]
+    :keep_mine | :deal_again => before.portrait()
+    :adjust(feature, level) => before.portrait().adjusted(feature, level)
+    :turn_to(draft) if draft < before.drafts.size => before.drafts[draft].face
+    :turn_to(_) => before.portrait()
+    :go_back => before.drafts[before.drafts[before.open_at].parent].face
+  }
+
+  match move {
+    :pick(offer) => @add(@offers()[offer], :picked, @round() + 1)
+    :keep_mine => @add(@portrait(), :picked, @round() + 1)
+    :deal_again => @redeals.get_or_insert(@round(), 0) += 1
+    :adjust(feature, level) => {
+      face = @portrait().adjusted(feature, level)
+      if face != @portrait() { @add(face, :adjusted(feature), @round()) }
+    }
+    :turn_to(draft) => if draft < @drafts.size { @open_at = draft }
+    :go_back => @open_at = @drafts[@open_at].parent
+  }
+}
+
+fn Sketchbook.add(edit self, take face: Face, origin: Origin, round: Int) {
+  @drafts.push(Draft { face, origin, parent: @open_at, round })
+  @open_at = @drafts.size - 1
+}
+
+// Returns the drafts that the open one grew out of, from the first to itself.
+pub fn Sketchbook.lineage(self) -> List<Size> {
+  var line: List<Size> = [@open_at], at = @open_at
+  while at != 0 {
+    at = @drafts[at].parent
+    line.push(at)
+  }
+
+  line.reversed()
+}
+
+fn after(book: Sketchbook, move: Move) -> Sketchbook {
+  var next = book
+  next.apply(move)
+  next
+}
+
+// Going back after a pick or an adjustment restores the portrait, and the six faces on offer too.
+pub proof fn going_back_undoes_a_change(book: Sketchbook, move: Move) {
+  spec changed = after(book, move)
+  spec restored = after(changed, :go_back)
+  claim if move is :pick(_) | :adjust(_, _) and changed.portrait() != book.portrait() {
+    restored.portrait() == book.portrait() and restored.offers() == book.offers()
+  }
+}

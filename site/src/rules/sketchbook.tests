@@ -1,0 +1,46 @@
+fn book_after(moves: [Move]) -> Sketchbook {
+  var book = Sketchbook(1)
+  for move in moves { book.apply(move) }
+  book
+}
+
+test "going back retraces the changes one at a time, and stops at the plain face" {
+  var book = book_after([:pick(2)])
+  picked = book.portrait()
+  book.apply(:adjust(:nose, 6))
+  book.apply(:go_back)
+  expect book.portrait() == picked and book.round() == 1
+  book.apply(:go_back)
+  expect book.portrait() == plain_face and not book.can_go_back()
+  book.apply(:go_back)
+  expect book.portrait() == plain_face and book.drafts.size == 3
+}
+
+test "a change to an old draft starts a branch, and keeps the later drafts" {
+  book = book_after([:pick(0), :pick(1), :pick(2), :turn_to(1), :adjust(:ears, 0), :keep_mine])
+  expect book.drafts.size == 6
+  expect book.lineage() == [0, 1, 4, 5]
+  expect book.round() == 2
+}
+
+test "dealing again changes the offers, and makes no draft" {
+  book = book_after([:deal_again])
+  expect book.offers() != book_after([]).offers() and book.drafts.size == 1
+}
+
+test "an adjustment that changes nothing makes no draft" {
+  expect book_after([:adjust(:nose, 3)]).drafts.size == 1
+}
+
+test "any portrait that was ever on show can be had back" (moves: List<Move>) {
+  var book = Sketchbook(1), seen = List<(Size, Face)>()
+  for move in moves {
+    book.apply(move)
+    seen.push((book.open_at, book.portrait()))
+  }
+
+  for (draft, portrait) in seen {
+    book.apply(:turn_to(draft))
+    expect book.portrait() == portrait
+  }
+}
