@@ -1,14 +1,10 @@
-import ./art/cartoon { Photo }
-import ./rules/party { Party }
+import site
+import ./screens/welcome { Welcome }
 
-const sample = Party(1, :sleuth)
+const config = site.Config { base: "./" }
 
 view Page() {
-  <main class="flow">
-    <div class="columns">
-      for i, face in sample.faces key i {
-        <Photo face={face} coloring={sample.guests[i].coloring} label={sample.guests[i].name}/>
-      }
-    </div>
-  </main>
+  <div class="page light">
+    <main><Welcome/></main>
+  </div>
 }

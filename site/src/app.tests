@@ -1,3 +1,5 @@
 import test_tabs { css, open_tab }
 
-test "every guest is drawn" with test_tabs { expect open_tab("/").count(css(".figure")) == 8 }
+test "the first screen sets the scene" with test_tabs {
+  expect open_tab("/").texts(css("h1")) == ["Sketch the Cake Thief"]
+}

@@ -1,0 +1,27 @@
+.welcome {
+  display: grid;
+  grid-template-columns: minmax(0, 5fr) minmax(0, 7fr);
+  gap: 1.5rem 3rem;
+  align-items: center;
+  padding-block: clamp(0rem, 5vh, 3rem);
+}
+
+.pitch { display: grid; gap: 1.25rem; }
+.pitch > p { font-size: 1.08rem; }
+
+h1 { font-size: clamp(2rem, 4vw, 3rem); line-height: 1; }
+
+h1 em {
+  display: block;
+  color: var(--berry);
+  font-size: 1.35em;
+  font-style: normal;
+  text-shadow: 0.04em 0.05em 0 var(--frosting);
+}
+
+.scene { aspect-ratio: 800 / 560; padding: 0; overflow: hidden; }
+
+@media (width < 56rem) {
+  .welcome { grid-template-columns: minmax(0, 1fr); padding-block: 0; }
+  .scene { order: -1; }
+}
