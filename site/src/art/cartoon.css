@@ -18,3 +18,5 @@
 .mouth { fill: #a8324f; stroke: none; }
 .frosting { fill: var(--frosting); stroke-width: 2; }
 .sprinkles, .stripes { stroke: white; stroke-width: 2.4; }
+.sponge { fill: #f8d38a; }
+.jam { stroke: #d63c6e; stroke-width: 4; }

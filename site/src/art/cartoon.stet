@@ -69,7 +69,10 @@ pub view Figure(face: Face, coloring: Coloring?, has_frosting: Bool = false) {
       </g>
       <Eye build={@build}/>
     </Mirrored>
-    if has_frosting { <Frosting build={@build}/> }
+    if has_frosting {
+      <Frosting build={@build}/>
+      <Loot/>
+    }
     <Mouth build={@build}/>
     <Nose radius={@build.nose_radius}/>
   </g>
@@ -135,6 +138,18 @@ view Frosting(build: Build) {
       d="M -17 6 q -5 -10 5 -12 q 0 -8 9 -9 q 4 -2 4 -8 q 11 5 9 16 q 11 2 7 13 q -17 8 -34 0 Z"
     />
     <path class="sprinkles" d="M -9 1 l 3 -1 M 0 -8 l 3 1 M 6 2 l 3 -2"/>
+  </g>
+}
+
+view Loot() {
+  <g transform="translate(-14 134) rotate(-8)">
+    <path class="sponge" d="M -26 -14 H 28 V 12 H -26 Z"/>
+    <path class="jam" d="M -22 2 H 24"/>
+    <path
+      class="frosting"
+      d="M -28 -14 L 16 -28 q 14 2 14 14 q -2 12 -10 4 q -6 10 -12 0 q -8 8 -14 0 q -10 8 -22 -4 Z"
+    />
+    <path class="skin" d="M -34 6 q -4 -12 5 -10 l 8 12 H 6 q 8 6 0 12 H -20 q -10 -2 -14 -14 Z"/>
   </g>
 }
 

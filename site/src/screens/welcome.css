@@ -19,6 +19,25 @@ h1 em {
   text-shadow: 0.04em 0.05em 0 var(--frosting);
 }
 
+.difficulties { display: grid; grid-template-columns: repeat(3, 1fr); gap: 0.6rem; }
+
+.difficulties button {
+  display: grid;
+  gap: 0;
+  justify-items: center;
+  padding: 0.6rem 0.25rem;
+  border: 2px solid #d9c4b0;
+  border-radius: var(--radius);
+  background: var(--paper);
+  color: var(--ink);
+}
+
+.difficulties button:hover { border-color: var(--ink); }
+.difficulties [aria-pressed="true"] { border-color: var(--ink); background: var(--butter); }
+.difficulties small { color: inherit; }
+
+.invitation { color: var(--mint); font-weight: 700; }
+
 .scene { aspect-ratio: 800 / 560; padding: 0; overflow: hidden; }
 
 @media (width < 56rem) {

@@ -1,0 +1,28 @@
+import test_tabs { css, open_tab }
+
+with test_tabs
+
+test "each difficulty says what it is, and one can be chosen" {
+  tab = open_tab("/")
+  expect tab.texts(css(".difficulties small"))
+    == ["6 seconds", "6 friends", "4 seconds", "8 cousins", "2 seconds", "8 siblings"]
+  expect tab.texts(css("[aria-pressed=true] strong")) == ["Rookie"]
+  tab.click(css("strong", text: "Legend"))
+  expect tab.texts(css("[aria-pressed=true] strong")) == ["Legend"]
+}
+
+test "a friend's link is good for one look" {
+  tab = open_tab("/?case=42&level=sleuth")
+  expect tab.texts(css(".invitation")) == ["A friend has sent you case 42."]
+  expect tab.texts(css("[aria-pressed=true] strong")) == ["Sleuth"]
+  tab.click("Watch the door")
+  tab.reload()
+  expect tab.count(css(".invitation")) == 0
+}
+
+test "a damaged link gives an ordinary game" {
+  tab = open_tab(each("/?case=0", "/?case=10000&level=x", "/?case=cake", "/?case=&level="))
+  expect tab.count(css(".invitation")) == 0
+  tab.click("Watch the door")
+  expect tab.is_visible("Shh… footsteps. Watch the door!")
+}
