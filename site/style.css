@@ -38,6 +38,40 @@ h1, h2, h3, p, figure { margin: 0; }
   box-shadow: 0 5px 0 #3a2a3c26;
 }
 
+/* A sheet of drawing paper, taped to the wall. */
+.poster {
+  position: relative;
+  padding: 6% 6% 3%;
+  border: var(--line);
+  border-radius: 4px;
+  background: var(--paper);
+  box-shadow: 4px 6px 0 #3a2a3c26;
+  text-align: center;
+  rotate: -1.2deg;
+  container-type: inline-size;
+}
+
+.poster::before {
+  content: "";
+  position: absolute;
+  top: -4cqw;
+  left: 34%;
+  width: 32%;
+  height: 8cqw;
+  background: #ff9cc0cc;
+  rotate: 2deg;
+}
+
+.poster figcaption {
+  color: var(--berry);
+  font: 800 12cqw / 1 var(--font-heading);
+  letter-spacing: 0.08em;
+  text-transform: uppercase;
+}
+
+.poster svg { border-bottom: var(--line); }
+.poster small { color: var(--soft-ink); font-weight: 700; }
+
 button:not(.plain, .ghost, [role="tab"]) {
   border: var(--line);
   box-shadow: 0 3px 0 var(--ink);
@@ -45,6 +79,8 @@ button:not(.plain, .ghost, [role="tab"]) {
 }
 
 button:not(.plain, .ghost, [role="tab"]):active { box-shadow: none; translate: 0 3px; }
+button:not(.plain, .ghost, .primary, .danger, [role="tab"]) { background: white; color: var(--ink); }
+button:not(.plain, .ghost, .primary, .danger, [role="tab"]):enabled:hover { background: #ffeab0; }
 button.big { min-height: 3.1rem; padding-inline: 1.5rem; font-size: 1.1rem; }
 
 @media (prefers-reduced-motion: reduce) {

@@ -1,5 +1,6 @@
 import site
 import ./play
+import ./screens/desk { Desk }
 import ./screens/glimpse { Glimpse }
 import ./screens/welcome { Welcome }
 
@@ -11,7 +12,8 @@ view Page() {
       if play.current is some(game) {
         match game.stage {
           :glimpse => <Glimpse party={game.party}/>
-          else => <h1>"Who was it?"</h1>
+          :sketching => <Desk book={game.book}/>
+          :handed_in => <h1>"Who was it?"</h1>
         }
       } else {
         <Welcome/>

@@ -2,6 +2,7 @@
 import router
 import ./rules/game { Action, Game }
 import ./rules/party { CaseNumber, Difficulty, Party, last_case }
+import ./rules/sketchbook { Move }
 
 pub var current: Game? = none
 pub var difficulty = difficulty_in_address() else Difficulty.rookie
@@ -26,5 +27,7 @@ pub fn start_case() {
 pub fn act(action: Action) {
   if edit @current is some(game) { game.act(action) }
 }
+
+pub fn sketch(move: Move) { act(:sketch(move)) }
 
 pub fn leave_case() { @current = none }

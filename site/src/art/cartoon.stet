@@ -14,11 +14,11 @@ const cloth_colors: [Literal; cloth_count] = [
 ]
 
 pub view Sketch(face: Face, label: Str? = none) {
-  <Frame label={label}><Figure face={face} coloring={none}/></Frame>
+  <Frame label={label} top={-104} bottom={120}><Figure face={face} coloring={none}/></Frame>
 }
 
 pub view Photo(face: Face, coloring: Coloring, has_frosting: Bool = false, label: Str? = none) {
-  <Frame label={label}>
+  <Frame label={label} top={-126} bottom={122}>
     <Partygoer face={face} coloring={coloring} has_frosting={has_frosting}/>
   </Frame>
 }
@@ -29,10 +29,10 @@ pub view Partygoer(face: Face, coloring: Coloring, has_frosting: Bool) {
 }
 
 // A picture with no label is left to the words around it.
-view Frame(label: Str?, children: view()) {
+view Frame(label: Str?, top: Int, bottom: Int, children: view()) {
   <svg
     class="face"
-    viewBox="-112 -124 224 248"
+    viewBox="-112 {top} 224 {bottom - top}"
     role="img"
     aria-label={label}
     aria-hidden={label is none}

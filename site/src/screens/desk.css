@@ -1,0 +1,28 @@
+.desk {
+  display: grid;
+  grid-template-columns: minmax(0, 4fr) minmax(0, 7fr);
+  gap: 1.25rem 2.5rem;
+  align-items: start;
+}
+
+.easel { display: grid; gap: 1.25rem; padding-top: 0.75rem; }
+.actions { display: flex; flex-wrap: wrap; gap: 0.75rem; }
+.actions button { flex: 1 1 auto; min-height: 2.9rem; }
+
+@media (width < 50rem) {
+  .desk { grid-template-columns: minmax(0, 1fr); gap: 0.75rem; }
+
+  /* The portrait stays in view while the tools scroll under it. */
+  .easel {
+    position: sticky;
+    top: 0;
+    z-index: 1;
+    grid-template-columns: min(42vw, 22dvh) 1fr;
+    align-items: center;
+    margin-inline: -0.75rem;
+    padding: 0.75rem;
+    background: var(--cream);
+  }
+
+  .actions { flex-direction: column; }
+}

@@ -1,0 +1,33 @@
+.picker { --dot-size: 3.6rem; display: grid; gap: 0.75rem; }
+
+.round { display: block; color: var(--berry); font-weight: 700; line-height: 1.1; }
+.question { font-weight: 700; }
+
+.offers { display: grid; grid-template-columns: repeat(3, minmax(0, 1fr)); gap: 0.6rem; }
+
+.offer {
+  position: relative;
+  display: block;
+  padding: 0;
+  border: 2px solid #e4d3bf;
+  border-radius: 1rem;
+  background: #fff8ea;
+  overflow: hidden;
+  transition: translate 0.12s, background 0.12s;
+}
+
+.offer:focus-visible { border-color: var(--ink); }
+
+@media (hover: hover) {
+  .offer:hover { border-color: var(--ink); background: #ffeab0; translate: 0 -3px; }
+}
+
+.dealt { max-width: max(8rem, 23dvh); margin-inline: auto; animation: deal 0.3s ease-out; }
+
+@keyframes deal {
+  from { opacity: 0; scale: 0.85; }
+}
+
+.digit { position: absolute; top: 0.25rem; left: 0.6rem; color: var(--soft-ink); font-weight: 700; }
+
+.others { display: flex; flex-wrap: wrap; justify-content: center; gap: 0.6rem; }

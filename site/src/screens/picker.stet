@@ -1,0 +1,54 @@
+// A round of six variations, from which the witness picks the closest.
+import icons { Icon }
+import ../art/cartoon { Sketch }
+import ../art/dot { DotSays }
+import ../play
+import ../rules/sketchbook { Move, Offer, Sketchbook }
+import ../rules/variations { planned_rounds, theme_of }
+
+fn question(round: Int) -> Text {
+  (first, second) = theme_of(round) else return "Now the whole face. Is one of these closer?"
+  "Look at the {first.label.lower_ascii()} and {second.label.lower_ascii()}. Which is closest?"
+}
+
+fn round_title(round: Int) -> Text {
+  if round < planned_rounds { "Round {round + 1} of {planned_rounds}" } else { "Extra round" }
+}
+
+// A new round appears under the pointer at once, so a double click would answer it unseen.
+fn choose(move: Move, click: PointerEvent) {
+  if click.click_count < 2 { play.sketch(move) }
+}
+
+pub view Picker(book: Sketchbook) {
+  live offers = book.offers()
+
+  <div class="picker">
+    <DotSays>
+      <small class="round">{round_title(book.round())}</small>
+      <p class="question">{question(book.round())}</p>
+    </DotSays>
+    <div class="offers">
+      for i, offer in @offers key i {
+        <button
+          class="offer plain"
+          aria-label="Pick face {i + 1}"
+          on.click={choose(:pick(Offer(i)), event)}
+        >
+          <div class="dealt" key={offer}><Sketch face={offer}/></div>
+          <span class="digit">{i + 1}</span>
+        </button>
+      }
+    </div>
+    <div class="others">
+      <button on.click={play.sketch(:deal_again)}>
+        <Icon name={icons.shuffle}/>
+        "Show six more"
+      </button>
+      <button on.click={choose(:keep_mine, event)}>
+        <Icon name={icons.check}/>
+        "Mine is closer"
+      </button>
+    </div>
+  </div>
+}
