@@ -28,3 +28,5 @@ pub fn portrait(tab: BrowserTab) -> Text { drawn(tab, ".easel") }
 pub fn offers(tab: BrowserTab) -> List<Text> {
   List.filled_by(6, i => drawn(tab, ".offer:nth-child({i + 1})"))
 }
+
+pub fn slide(tab: BrowserTab, label: Str, level: Int) { tab.type(label, "{level}") }

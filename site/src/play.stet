@@ -1,11 +1,24 @@
 // The case that's being played. The screens read it from here, and ask here for every change.
 import router
+import ./rules/face { Feature, Level }
 import ./rules/game { Action, Game }
 import ./rules/party { CaseNumber, Difficulty, Party, last_case }
 import ./rules/sketchbook { Move }
 
+pub table Tool | label: Str {
+  pick         | "Pick the closest"
+  adjust       | "Adjust features"
+}
+
 pub var current: Game? = none
 pub var difficulty = difficulty_in_address() else Difficulty.rookie
+
+pub var tool = Tool.pick
+
+// Where a slider is being held. It shows on the portrait, and becomes a draft once it's let go.
+pub var held: (Feature, Level)? = none
+
+live has_done_rounds = @current?.book.has_done_rounds() else false
 
 // The case that a friend's link asks for, until it's been started.
 pub var invitation = case_in_address()
@@ -19,6 +32,7 @@ pub fn choose_difficulty(choice: Difficulty) { @difficulty = choice }
 pub fn start_case() {
   number = @invitation else CaseNumber(1 + Random.below(last_case))
   @current = Game(Party(number, @difficulty), u32(Random.below(1 << 32)))
+  (@tool, @held) = (:pick, none)
 
   // Otherwise a reload would offer a second look at the same thief.
   if @invitation.take() is not none { router.replace("?") }
@@ -28,6 +42,29 @@ pub fn act(action: Action) {
   if edit @current is some(game) { game.act(action) }
 }
 
-pub fn sketch(move: Move) { act(:sketch(move)) }
+pub fn sketch(move: Move) {
+  had_done_rounds = @has_done_rounds
+  @held = none
+  act(:sketch(move))
+
+  // The last round leads on to the sliders, and going back from there returns to it.
+  if @has_done_rounds != had_done_rounds {
+    @tool = if @has_done_rounds { :adjust } else { :pick }
+  }
+}
+
+pub fn hold(feature: Feature, level: Level) {
+  if @held is some((other, _)) and other != feature { let_go() }
+  @held = (feature, level)
+}
+
+pub fn let_go() {
+  if @held is some((feature, level)) { sketch(:adjust(feature, level)) }
+}
+
+pub fn choose_tool(choice: Tool) {
+  let_go()
+  @tool = choice
+}
 
 pub fn leave_case() { @current = none }

@@ -9,6 +9,10 @@
 .actions { display: flex; flex-wrap: wrap; gap: 0.75rem; }
 .actions button { flex: 1 1 auto; min-height: 2.9rem; }
 
+.tools { --dot-size: 3.6rem; display: grid; gap: 0.6rem; padding-top: 0.4rem; }
+.tools :global([role="tab"]) { flex: 1; justify-content: center; font-weight: 700; }
+.tools :global([role="tabpanel"]) { padding: 0; }
+
 @media (width < 50rem) {
   .desk { grid-template-columns: minmax(0, 1fr); gap: 0.75rem; }
 

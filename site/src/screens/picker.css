@@ -1,4 +1,4 @@
-.picker { --dot-size: 3.6rem; display: grid; gap: 0.75rem; }
+.picker { display: grid; gap: 0.75rem; }
 
 .round { display: block; color: var(--berry); font-weight: 700; line-height: 1.1; }
 .question { font-weight: 700; }

@@ -1,0 +1,66 @@
+import test_tabs { BrowserTab, css }
+import ../helpers { portrait, slide, start_sketching }
+
+with test_tabs
+
+fn open_sliders() -> BrowserTab {
+  tab = start_sketching()
+  tab.click("Adjust features")
+  tab
+}
+
+// Presses on the nose's slider and drags it to its far end, without letting go.
+fn drag_nose(tab: BrowserTab) {
+  box = tab.bounding_box("Nose")
+  tab.point_at("Nose", box.width * 0.5, box.height / 2.0)
+  tab.pointer_down()
+  for share in [0.65, 0.8, 0.99] { tab.point_at("Nose", box.width * share, box.height / 2.0) }
+}
+
+test "each slider changes its own feature, and going back undoes them in turn" {
+  tab = open_sliders()
+  var seen: List<Text> = []
+  for i, feature in Feature.all {
+    seen.push(portrait(tab))
+    slide(tab, feature.label, [0, 1, 2, 4, 5, 6, 0, 6, 1, 5][i])
+  }
+
+  expect portrait(tab) == "0124560615"
+  for earlier in reverse seen {
+    tab.click("Go back")
+    expect portrait(tab) == earlier
+  }
+
+  expect tab.value("Nose") == "3"
+}
+
+test "a drag shows as it goes, and makes just one draft" {
+  tab = open_sliders()
+  drag_nose(tab)
+  expect portrait(tab) == "3333336333" and tab.texts(css(".poster small")) == ["Draft 1"]
+  tab.pointer_up()
+  expect portrait(tab) == "3333336333" and tab.texts(css(".poster small")) == ["Draft 2"]
+}
+
+test "the last round leads to the sliders, and going back returns to it" {
+  tab = start_sketching()
+  for _ in 0..6 { tab.click("Pick face 1") }
+  expect tab.count(css(".slider")) == 10
+  tab.click("Go back")
+  expect tab.is_visible("Round 6 of 6")
+  tab.click("Pick face 2")
+  tab.click("Pick the closest")
+  tab.click("Pick face 2")
+  expect tab.is_visible("Extra round")
+}
+
+test "a double click on the last round doesn't move the slider that appears under it" {
+  tab = start_sketching()
+  tab.resize(1280, 800)
+  for _ in 0..5 { tab.click("Pick face 1") }
+
+  // Measuring moves the test to Chromium, where the second click lands on whatever is there.
+  _ = tab.bounding_box("Pick face 1")
+  tab.double_click("Pick face 1")
+  expect tab.texts(css(".poster small")) == ["Draft 7"]
+}
