@@ -1,6 +1,8 @@
 import site
+import widgets/dialog
 import ./play
 import ./screens/desk { Desk }
+import ./screens/ending { Ending }
 import ./screens/glimpse { Glimpse }
 import ./screens/welcome { Welcome }
 
@@ -13,11 +15,12 @@ view Page() {
         match game.stage {
           :glimpse => <Glimpse party={game.party}/>
           :sketching => <Desk book={game.book}/>
-          :handed_in => <h1>"Who was it?"</h1>
+          :handed_in => <Ending game={game}/>
         }
       } else {
         <Welcome/>
       }
     </main>
+    <dialog.ConfirmDialog/>
   </div>
 }

@@ -67,4 +67,9 @@ pub fn choose_tool(choice: Tool) {
   @tool = choice
 }
 
+pub fn hand_in() {
+  let_go()
+  act(:hand_in)
+}
+
 pub fn leave_case() { @current = none }

@@ -1,5 +1,6 @@
 // One case, from the glimpse at the door to the accusation.
 import ./detective { Finding }
+import ./face { Face, steps_between }
 import ./party { Party }
 import ./sketchbook { Move, Sketchbook }
 
@@ -36,6 +37,28 @@ pub fn Game.act(edit self, action: Action) {
 }
 
 pub fn Game.finding(self) -> Finding { detective.examine(@book.portrait(), @party.faces) }
+
+pub fn Game.steps_to(self, guest: Size) -> Int {
+  steps_between(@book.portrait(), @party.faces[guest])
+}
+
+// Whether a guest is the nearest match, or in a near tie with it.
+pub fn Game.is_in_the_running(self, guest: Size) -> Bool {
+  @steps_to(guest) - @steps_to(@finding().nearest) <= detective.near_tie
+}
+
+pub type Outcome = caught | wrong_guest | too_close
+
+// What the detective would make of a portrait. Only here is her answer compared with the truth.
+pub fn outcome_of(portrait: Face, party: Party) -> Outcome {
+  match detective.examine(portrait, party.faces).accused() {
+    some(guest) if guest == party.thief => :caught
+    some(_) => :wrong_guest
+    none => :too_close
+  }
+}
+
+pub fn Game.outcome(self) -> Outcome { outcome_of(@book.portrait(), @party) }
 
 fn after(game: Game, action: Action) -> Game {
   var next = game

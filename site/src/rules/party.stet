@@ -73,6 +73,8 @@ pub fn Party.new(number: CaseNumber, difficulty: Difficulty) -> Party {
 
 pub fn Party.thief_face(self) -> Face { @faces[@thief] }
 
+pub fn Party.name(self, guest: Size) -> Text { @guests[guest].name }
+
 fn invent_faces(difficulty: Difficulty, edit rng: Rng) -> List<Face> {
   claim result.size == difficulty.guest_count and is_fair(result)
 

@@ -1,11 +1,26 @@
 // Where the witness builds a likeness, with the portrait on one side and the tools on the other.
 import icons { Icon }
+import widgets/dialog
 import widgets/tabs
 import ../art/cartoon { Sketch }
 import ../play { Tool }
 import ../rules/sketchbook { Sketchbook }
 import ./adjuster { Adjuster }
+import ./drafts { Drafts }
 import ./picker { Picker }
+
+// Handing in can't be undone, so a witness who has skipped some rounds is asked first.
+fn hand_in(book: Sketchbook) {
+  is_sure = book.has_done_rounds()
+    or await dialog.confirm(
+      "Show Dot this portrait now?",
+      detail: "You have rounds left, and the portrait can't be changed once you've seen the guests.",
+      accept: "Show her",
+      decline: "Keep sketching",
+    )
+
+  if is_sure { play.hand_in() }
+}
 
 pub view Desk(book: Sketchbook) {
   live portrait = match play.held {
@@ -26,6 +41,10 @@ pub view Desk(book: Sketchbook) {
           <Icon name={icons.undo_2}/>
           "Go back"
         </button>
+        <button class.primary={book.has_done_rounds()} on.click={await hand_in(book)}>
+          <Icon name={icons.search}/>
+          "Show Dot"
+        </button>
       </div>
     </section>
     <section class="tools panel" aria-label="Tools">
@@ -45,5 +64,6 @@ pub view Desk(book: Sketchbook) {
         }
       </tabs.Panel>
     </section>
+    <Drafts book={book}/>
   </div>
 }

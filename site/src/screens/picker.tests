@@ -44,6 +44,8 @@ test "a double click picks once" {
 
 test "no guest is on the page while the witness sketches" {
   tab = start_sketching()
-  expect tab.count(css(".figure.sketched")) == 7
+
+  // These are the portrait, its one draft and the six offers.
+  expect tab.count(css(".figure.sketched")) == 8
   expect tab.count(css(".figure:not(.sketched)")) == tab.count(css(".dot .figure"))
 }

@@ -1,0 +1,25 @@
+// Every draft so far, any of which can be turned back to.
+import ../art/cartoon { Sketch }
+import ../play
+import ../rules/sketchbook { Sketchbook }
+
+pub view Drafts(book: Sketchbook) {
+  <section class="drafts" aria-labelledby="drafts-title">
+    <h2 id="drafts-title">"Your drafts " <small>"Choose one to go back to it."</small></h2>
+    <ol>
+      for i, draft in book.drafts key i {
+        <li>
+          <button
+            class="plain"
+            aria-label="Back to draft {i + 1}"
+            aria-pressed={i == book.open_at}
+            on.click={play.sketch(:turn_to(i))}
+          >
+            <Sketch face={draft.face}/>
+            <span>{i + 1}</span>
+          </button>
+        </li>
+      }
+    </ol>
+  </section>
+}

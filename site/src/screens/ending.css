@@ -1,0 +1,18 @@
+.ending { display: grid; gap: 1.5rem; }
+
+.accusation { display: grid; grid-template-columns: 13.5rem minmax(0, 1fr); gap: 1rem 2.25rem; align-items: center; padding-top: 0.5rem; }
+.speech { display: grid; gap: 0.9rem; }
+.speech p { font-size: 1.1rem; }
+
+h1 { font-size: clamp(1.3rem, 3.6vw, 2.4rem); }
+h1.caught { color: var(--mint); }
+h1.wrong_guest { color: var(--berry); }
+
+.next { display: flex; flex-wrap: wrap; gap: 0.6rem; min-height: 2.5rem; }
+
+@media (width < 40rem) {
+  .accusation { grid-template-columns: 7rem minmax(0, 1fr); gap: 0.9rem 1.1rem; }
+  .speech { display: contents; }
+  .speech > :global(div) { grid-column: 1 / -1; }
+  .speech p { font-size: 1rem; }
+}

@@ -1,0 +1,70 @@
+// Dot walks along the lineup and gives her verdict, and then the truth comes out.
+import ../art/cartoon { Sketch }
+import ../art/dot { DotSays }
+import ../play
+import ../rules/game { Game }
+import ./lineup { Lineup, Scene }
+
+pub view Ending(game: Game) {
+  var scene = Scene.comparing(0)
+
+  task investigate {
+    run while @scene != :truth
+
+    for guest in 0..game.party.guests.size {
+      @scene = :comparing(guest)
+      await sleep(650ms)
+    }
+
+    @scene = :verdict
+    await sleep(2600ms)
+    @scene = :truth
+  }
+
+  <div class="ending">
+    <div class="accusation">
+      <figure class="poster">
+        <figcaption>"Wanted"</figcaption>
+        <Sketch face={game.book.portrait()} label="Your portrait"/>
+      </figure>
+      <div class="speech">
+        <h1 class={if @scene == :truth { game.outcome().name } else { "pending" }}>
+          if @scene == :truth { {headline(game)} } else { "Who took the cake?" }
+        </h1>
+        <DotSays><p>{speech(game, @scene)}</p></DotSays>
+        <div class="next">
+          if @scene == :truth {
+            <button class="primary" on.click={play.start_case()}>"Next case"</button>
+            <button on.click={play.leave_case()}>"Back to the kitchen"</button>
+          } else {
+            <button class="ghost" on.click={@scene = :truth}>"Skip to the answer"</button>
+          }
+        </div>
+      </div>
+    </div>
+    <Lineup game={game} scene={@scene}/>
+  </div>
+}
+
+fn headline(game: Game) -> Text {
+  thief = game.party.name(game.party.thief)
+  match game.outcome() {
+    :caught => "Caught! {thief} took the cake."
+    :wrong_guest => "Wrong guest! It was {thief}."
+    :too_close => "Too close to call. It was {thief}."
+  }
+}
+
+fn speech(game: Game, scene: Scene) -> Text {
+  finding = game.finding()
+  (nearest, runner_up) = (game.party.name(finding.nearest), game.party.name(finding.runner_up))
+  match (scene, game.outcome()) {
+    (:comparing(_), _) => "Hmm. I'll count how many steps each guest is from your portrait…"
+    (_, :too_close) => "It could be {nearest}, but it could just as well be {runner_up}. I won't accuse anyone on a near tie."
+    (:verdict, _) => "Nobody looks as much like this portrait as… {nearest}! I accuse you!"
+    (:truth, :caught) =>
+      "{nearest} was {finding.lead} steps closer to your portrait than anyone else. Elementary!"
+    (:truth, :wrong_guest) =>
+      "Sorry, {nearest}! But you were {finding.lead} steps closer to the portrait than anyone else."
+  }
+}

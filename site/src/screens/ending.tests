@@ -1,0 +1,76 @@
+import test_tabs { BrowserTab, css, wait }
+import ../helpers { draw, drawn, ending_for, hand_in, portrait, start_sketching }
+
+with test_tabs
+
+fn labeled(tab: BrowserTab, label: Str) -> List<Text> {
+  tab.texts(css(".lineup li:has({label}) strong"))
+}
+
+test "a good likeness catches the thief" {
+  tab = ending_for("2001653333")
+  expect tab.texts(css("h1")) == ["Caught! Dev took the cake."]
+  expect tab.is_visible("Dev was 20 steps closer to your portrait than anyone else. Elementary!")
+  expect tab.texts(css(".lineup strong")) == ["Ada", "Pia", "Zuzu", "Dev", "Effie", "Nico"]
+  expect tab.texts(css(".lineup small"))
+    == ["27 steps", "25 steps", "29 steps", "5 steps", "31 steps", "25 steps"]
+  expect drawn(tab, ".accusation .poster") == "2001653333"
+  expect drawn(tab, ".lineup li:nth-child(4)") == "2001653121"
+  expect labeled(tab, ".suspicion") == ["Dev"] and labeled(tab, ".stamp") == ["Dev"]
+}
+
+test "a likeness of someone else gets them accused" {
+  tab = ending_for("3165143333")
+  expect tab.texts(css("h1")) == ["Wrong guest! It was Dev."]
+  expect tab.is_visible("Sorry, Ada! But you were 4 steps closer to the portrait than anyone else.")
+  expect labeled(tab, ".suspicion") == ["Ada"] and tab.texts(css(".suspicion")) == ["Accused"]
+  expect labeled(tab, ".frosting") == ["Dev"]
+}
+
+test "on a near tie nobody is accused" {
+  // Ada is 14 steps from this, and Effie and Nico are 16.
+  tab = ending_for("3335132333")
+  expect tab.texts(css("h1")) == ["Too close to call. It was Dev."]
+  expect tab.has_text(css(".bubble"), "It could be Ada, but it could just as well be Effie.")
+  expect labeled(tab, ".suspicion") == ["Ada", "Effie", "Nico"]
+  expect tab.texts(css(".suspicion")) == ["Maybe", "Maybe", "Maybe"]
+}
+
+test "Dot measures each guest in turn, and accuses before the thief is shown" {
+  tab = start_sketching(number: 7, level: "rookie")
+  draw(tab, "3165143333")
+  hand_in(tab)
+  wait(1s)
+  expect tab.texts(css(".lineup small")) == ["9 steps", "21 steps", "?", "?", "?", "?"]
+  expect tab.count(css(".suspicion")) == 0
+  wait(4s)
+  expect tab.has_text(css(".bubble"), "Ada! I accuse you!")
+  expect tab.count(css(".frosting")) == 0 and tab.is_visible("Who took the cake?")
+  wait(2s)
+  expect labeled(tab, ".frosting") == ["Dev"]
+}
+
+test "skipping to the answer stays there" {
+  tab = ending_for("2001653333")
+  wait(1s)
+  expect tab.is_visible("Next case")
+}
+
+test "handing in early asks first, and handing in after the rounds doesn't" {
+  tab = start_sketching()
+  tab.click("Show Dot")
+  tab.click("Keep sketching")
+  for _ in 0..6 { tab.click("Pick face 1") }
+  tab.click("Show Dot")
+  expect tab.is_visible("Who took the cake?")
+}
+
+test "the next case has a new thief and a clean sketchbook" {
+  tab = ending_for("2001653333")
+  tab.click("Next case")
+  wait(3s)
+  expect drawn(tab, ".thief") != "2001653121"
+  wait(7s)
+  expect portrait(tab) == "3333333333" and tab.is_visible("Round 1 of 6")
+  expect tab.count(css(".drafts li")) == 1
+}
