@@ -11,6 +11,7 @@
   --frosting: #ff9cc0;
   --berry: #c92f63;
   --mint: #17796f;
+  --plum: #7a55b8;
   --butter: #ffd66b;
   --line: 2px solid var(--ink);
   --radius: 0.8rem;
@@ -37,6 +38,9 @@ h1, h2, h3, p, figure { margin: 0; }
   background: var(--paper);
   box-shadow: 0 5px 0 #3a2a3c26;
 }
+
+.report { display: grid; gap: 0.6rem; align-content: start; }
+.report h2 { font-size: 1.3rem; }
 
 /* A sheet of drawing paper, taped to the wall. */
 .poster {

@@ -10,6 +10,16 @@ h1.wrong_guest { color: var(--berry); }
 
 .next { display: flex; flex-wrap: wrap; gap: 0.6rem; min-height: 2.5rem; }
 
+.reports { display: grid; grid-template-columns: repeat(2, minmax(0, 1fr)); gap: 1.5rem; animation: rise 0.6s 0.4s backwards; }
+
+@keyframes rise {
+  from { opacity: 0; translate: 0 1rem; }
+}
+
+@media (width < 50rem) {
+  .reports { grid-template-columns: minmax(0, 1fr); }
+}
+
 @media (width < 40rem) {
   .accusation { grid-template-columns: 7rem minmax(0, 1fr); gap: 0.9rem 1.1rem; }
   .speech { display: contents; }

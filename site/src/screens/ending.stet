@@ -3,6 +3,8 @@ import ../art/cartoon { Sketch }
 import ../art/dot { DotSays }
 import ../play
 import ../rules/game { Game }
+import ./evidence { Evidence }
+import ./likeness { Likeness }
 import ./lineup { Lineup, Scene }
 
 pub view Ending(game: Game) {
@@ -43,6 +45,12 @@ pub view Ending(game: Game) {
       </div>
     </div>
     <Lineup game={game} scene={@scene}/>
+    if @scene == :truth {
+      <div class="reports">
+        <Evidence game={game}/>
+        <Likeness portrait={game.book.portrait()} party={game.party}/>
+      </div>
+    }
   </div>
 }
 

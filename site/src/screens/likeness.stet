@@ -1,0 +1,59 @@
+// The portrait beside the real thief, and how close each feature came.
+import ../art/cartoon { Photo, Sketch }
+import ../rules/face { Face, Feature, Level, steps_between, steps_in, top_level }
+import ../rules/party { Party }
+
+pub view Likeness(portrait: Face, party: Party) {
+  live truth = party.thief_face()
+
+  <section class="likeness panel report">
+    <h2>"How well you remembered"</h2>
+    <p>{summary(portrait, @truth)}</p>
+    <div class="pair">
+      <figure>
+        <Sketch face={portrait}/>
+        <figcaption><span class="mark drawn"></span> "Your portrait"</figcaption>
+      </figure>
+      <figure>
+        <Photo face={@truth} coloring={party.guests[party.thief].coloring} has_frosting={true}/>
+        <figcaption><span class="mark true"></span> {party.name(party.thief)}</figcaption>
+      </figure>
+    </div>
+    <ul>
+      for feature in Feature.all {
+        <Scale feature={feature} portrait={portrait} truth={@truth}/>
+      }
+    </ul>
+  </section>
+}
+
+fn summary(portrait: Face, truth: Face) -> Text {
+  steps = steps_between(portrait, truth)
+  if steps == 0 { return "A perfect likeness, down to the last freckle!" }
+
+  exact = Feature.all.count(feature => steps_in(feature, portrait, truth) == 0)
+  "You were {steps.with_noun("step", "steps")} off in all, with {exact} of the {Feature.all.size} features spot on."
+}
+
+fn along(level: Level) -> F64 { F64(level) / F64(top_level) * 100.0 }
+
+view Scale(feature: Feature, portrait: Face, truth: Face) {
+  live (drawn, real) = (portrait.level(feature), truth.level(feature))
+  live steps = steps_in(feature, portrait, truth)
+
+  <li>
+    <span class="feature">{feature.label}</span>
+    <span class="scale" title="From {feature.low} to {feature.high}">
+      <span
+        class="gap"
+        style.left="{along(min(@drawn, @real))}%"
+        style.right="{100.0 - along(max(@drawn, @real))}%"
+      ></span>
+      <span class="mark drawn" style.left="{along(@drawn)}%"></span>
+      <span class="mark true" style.left="{along(@real)}%"></span>
+    </span>
+    <span class="miss" class.exact={@steps == 0}>
+      if @steps == 0 { "spot on" } else { "{@steps} off" }
+    </span>
+  </li>
+}

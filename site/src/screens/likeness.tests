@@ -1,0 +1,22 @@
+import test_tabs { css }
+import ../helpers { drawn, ending_for }
+
+with test_tabs
+
+test "each feature is compared with the thief's, even if someone else was accused" {
+  // The thief is 2001653121.
+  tab = ending_for("3165143333")
+  expect drawn(tab, ".likeness figure:first-child") == "3165143333"
+  expect drawn(tab, ".likeness figure:last-child") == "2001653121"
+  expect tab.texts(css(".likeness .miss"))
+    == ["1 off", "1 off", "6 off", "4 off", "5 off", "1 off", "spot on", "2 off", "1 off", "2 off"]
+  expect tab.is_visible("You were 23 steps off in all, with 1 of the 10 features spot on.")
+
+  curls = ".likeness li:nth-child(3)"
+  expect tab.attribute(css("{curls} .drawn"), "style")?.contains(" 100%") == true
+  expect tab.attribute(css("{curls} .true"), "style")?.contains(" 0%") == true
+}
+
+test "a perfect likeness is cheered" {
+  expect ending_for("2001653121").is_visible("A perfect likeness, down to the last freckle!")
+}
