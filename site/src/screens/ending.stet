@@ -4,23 +4,24 @@ import ../art/dot { DotSays }
 import ../play
 import ../rules/game { Game }
 import ./evidence { Evidence }
+import ./journey { Journey }
 import ./likeness { Likeness }
 import ./lineup { Lineup, Scene }
 
 pub view Ending(game: Game) {
-  var scene = Scene.comparing(0)
+  var reached = Scene.comparing(0)
+  var is_skipped = false
+  live scene = if @is_skipped { Scene.truth } else { @reached }
 
   task investigate {
-    run while @scene != :truth
-
     for guest in 0..game.party.guests.size {
-      @scene = :comparing(guest)
+      @reached = :comparing(guest)
       await sleep(650ms)
     }
 
-    @scene = :verdict
+    @reached = :verdict
     await sleep(2600ms)
-    @scene = :truth
+    @reached = :truth
   }
 
   <div class="ending">
@@ -39,7 +40,7 @@ pub view Ending(game: Game) {
             <button class="primary" on.click={play.start_case()}>"Next case"</button>
             <button on.click={play.leave_case()}>"Back to the kitchen"</button>
           } else {
-            <button class="ghost" on.click={@scene = :truth}>"Skip to the answer"</button>
+            <button class="ghost" on.click={@is_skipped = true}>"Skip to the answer"</button>
           }
         </div>
       </div>
@@ -49,6 +50,7 @@ pub view Ending(game: Game) {
       <div class="reports">
         <Evidence game={game}/>
         <Likeness portrait={game.book.portrait()} party={game.party}/>
+        <Journey game={game}/>
       </div>
     }
   </div>

@@ -1,0 +1,37 @@
+import ./face { plain_face }
+import ./sketchbook { Move }
+
+const thief = plain_face.adjusted(:nose, 6).adjusted(:ears, 1)
+
+fn book_after(moves: [Move]) -> Sketchbook {
+  var book = Sketchbook(1)
+  for move in moves { book.apply(move) }
+  book
+}
+
+test "an adjustment that was gone back on is charted, but isn't counted" {
+  book = book_after([:adjust(:nose, 6), :adjust(:ears, 1), :go_back, :adjust(:eyes, 2)])
+  expect progress_of(book, thief) == Progress {
+    steps_off: [5, 2, 0, 3],
+    picking_gain: 0,
+    fiddling_gain: 2,
+    adjustments: 2,
+    best: 2,
+  }
+}
+
+test "picks and adjustments are each credited with their own steps" {
+  var book = book_after([:adjust(:mouth, 0)])
+  truth = book.offers()[4].adjusted(:mouth, 3)
+  hair_steps = steps_between(plain_face, truth)
+  book.apply(:pick(4))
+  book.apply(:adjust(:eyes, 4))
+  progress = progress_of(book, truth)
+  expect (progress.picking_gain, progress.fiddling_gain) == (hair_steps, -4)
+}
+
+test "a draft that only equals the one handed in isn't called better" {
+  book = book_after([:adjust(:nose, 5), :adjust(:nose, 4), :adjust(:ears, 2)])
+  expect progress_of(book, thief).steps_off == [5, 3, 4, 3]
+  expect progress_of(book, thief).best == 3
+}

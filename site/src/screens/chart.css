@@ -1,0 +1,40 @@
+.plot { position: relative; height: 12.5rem; margin: 1.75rem 0.75rem 1.25rem 3.5rem; }
+.plot svg { position: absolute; width: 100%; height: 100%; overflow: visible; }
+
+.gridline { position: absolute; inset-inline: 0; border-top: 1px solid #eadbc8; }
+.gridline span { position: absolute; right: calc(100% + 0.4rem); color: var(--soft-ink); font-size: 0.8rem; white-space: nowrap; translate: 0 -55%; }
+
+line, .swatch { color: var(--ink); }
+line { stroke: currentColor; stroke-width: 3; }
+.adjusted { color: #e8901a; }
+.abandoned { opacity: 0.4; stroke-dasharray: 4 5; }
+
+/* The outcomes differ in shape too, for those who can't tell their colors apart. */
+.dot { flex: none; width: 1.05rem; height: 1.05rem; min-height: 0; padding: 0; border: var(--line); border-radius: 50%; background: white; }
+.dot-caught { background: #2fb5a5; }
+.dot-wrong_guest { border-radius: 2px; background: var(--berry); }
+
+.plot .dot { position: absolute; translate: -50% -50%; }
+.plot .dot::after { content: ""; position: absolute; inset: -0.6rem; }
+.plot .dot[aria-pressed="true"] { box-shadow: 0 0 0 5px var(--butter); }
+
+.flag {
+  position: absolute;
+  right: -0.7rem;
+  bottom: calc(100% + 0.5rem);
+  z-index: 1;
+  padding-inline: 0.35rem;
+  border-radius: 0.3rem;
+  background: var(--ink);
+  color: white;
+  font-size: 0.72rem;
+  white-space: nowrap;
+  pointer-events: none;
+}
+
+.legend { display: flex; flex-wrap: wrap; gap: 0.2rem 1.1rem; justify-content: center; margin: 0; padding: 0; font-size: 0.82rem; list-style: none; }
+.legend li { display: flex; gap: 0.35rem; align-items: center; margin: 0; }
+.legend .dot { scale: 0.85; }
+
+.swatch { width: 1.3rem; border-top: 3px solid; }
+.swatch.abandoned { border-top-style: dashed; }

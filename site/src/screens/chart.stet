@@ -1,0 +1,76 @@
+// A dot for each draft, which is higher the closer it came. A line joins it to the draft that it
+// was made from, so going back shows as a fork.
+import ../rules/game { Game, Outcome, outcome_of }
+
+const steps_per_gridline = 10
+
+table meaning(outcome: Outcome) -> Str {
+  :caught      => "catches the thief"
+  :too_close   => "too close to call"
+  :wrong_guest => "wrong guest"
+}
+
+pub view Chart(game: Game, steps_off: List<Int>, edit shown: Size) {
+  live book = game.book
+  live gridlines = max(steps_off.max() else 0, 1).ceil_div(steps_per_gridline)
+  live floor = @gridlines * steps_per_gridline
+  live kept = @book.lineage()
+
+  // Each draft's place, in percent from the left and from the top.
+  live places = List.filled_by(
+    steps_off.size,
+    i => ((F64(i) + 0.5) / F64(steps_off.size) * 100.0, F64(steps_off[i]) / F64(@floor) * 100.0),
+  )
+
+  <div class="chart">
+    <div class="plot" role="group" aria-label="Steps off, for each draft">
+      for line in 0..=@gridlines {
+        <span class="gridline" style.top="{F64(line) / F64(@gridlines) * 100.0}%">
+          <span>
+            if line == 0 { "perfect" } else { "{line * steps_per_gridline} off" }
+          </span>
+        </span>
+      }
+      <svg aria-hidden={true}>
+        for i in 1..@book.drafts.size {
+          (from, to) = (@places[@book.drafts[i].parent], @places[i])
+          <line
+            class.adjusted={@book.drafts[i].origin is :adjusted(_)}
+            class.abandoned={not @kept.has(i)}
+            x1="{from.0}%"
+            y1="{from.1}%"
+            x2="{to.0}%"
+            y2="{to.1}%"
+          />
+        }
+      </svg>
+      for i, draft in @book.drafts key i {
+        <button
+          class="plain dot dot-{outcome_of(draft.face, game.party).name}"
+          style.left="{@places[i].0}%"
+          style.top="{@places[i].1}%"
+          aria-label="Draft {i + 1}"
+          aria-pressed={i == @shown}
+          on.click={@shown = i}
+          on.pointerenter={@shown = i}
+        >
+          if i == @book.open_at { <span class="flag">"handed in"</span> }
+        </button>
+      }
+    </div>
+    <Legend has_forks={@kept.size < @book.drafts.size}/>
+  </div>
+}
+
+view Legend(has_forks: Bool) {
+  <ul class="legend">
+    <li><span class="swatch"></span> "a pick"</li>
+    <li><span class="swatch adjusted"></span> "an adjustment"</li>
+    if has_forks {
+      <li><span class="swatch abandoned"></span> "gone back on"</li>
+    }
+    for outcome in Outcome.all {
+      <li><span class="dot dot-{outcome.name}"></span> {meaning(outcome)}</li>
+    }
+  </ul>
+}

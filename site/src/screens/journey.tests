@@ -1,0 +1,74 @@
+import test_tabs { BrowserTab, css }
+import ../helpers { drawn, ending_for, hand_in, slide, start_sketching }
+
+with test_tabs
+
+// The thief is 2001653121. The drafts are 19, 16, 13, 16 and 21 steps off, and the third and fourth
+// are gone back on.
+fn overdo_it() -> BrowserTab {
+  tab = start_sketching(number: 7, level: "rookie")
+  tab.click("Adjust features")
+  slide(tab, "Eyes", 6)
+  slide(tab, "Curls", 0)
+  slide(tab, "Nose", 0)
+  tab.click("Back to draft 2")
+  slide(tab, "Eyes", 1)
+  hand_in(tab)
+  tab.click("Skip to the answer")
+  tab
+}
+
+test "fiddling that helped is credited" {
+  tab = ending_for("2001333333")
+  expect tab.texts(css(".journey h2")) == ["Fiddling made it better"]
+  expect tab.texts(css(".journey > p")) == [
+    "Picking got you no closer, and your 4 adjustments took you 9 steps closer. "
+      + "None of your drafts beat the one you handed in.",
+  ]
+  expect tab.texts(css(".draft figcaption > *")) == ["Draft 5: 10 steps off", "Dot accused Dev."]
+}
+
+test "fiddling that hurt is blamed, and the best draft is brought out" {
+  tab = overdo_it()
+  expect tab.texts(css(".journey h2")) == ["Fiddling made it worse"]
+  expect tab.texts(css(".journey > p")) == [
+    "Picking got you no closer, and your 2 adjustments took you 2 steps further away. "
+      + "Draft 3 was your best, 8 steps closer than the one you handed in.",
+  ]
+  expect drawn(tab, ".draft") == "3303633333"
+  expect tab.texts(css(".draft figcaption > *"))
+    == ["Draft 3: 13 steps off", "Dot would have accused Dev."]
+
+  tab.click("Draft 1")
+  expect drawn(tab, ".draft") == "3333333333"
+  expect tab.texts(css(".draft figcaption > *"))
+    == ["Draft 1: 19 steps off", "Dot would have accused nobody."]
+}
+
+test "the chart puts each draft at its height, and forks where the witness went back" {
+  tab = overdo_it()
+  expect tab.texts(css(".gridline")) == ["perfect", "10 off", "20 off", "30 off"]
+  for i, (left, top) in [("10", "63."), ("30", "53."), ("50", "43."), ("70", "53."), ("90", "70")] {
+    style = tab.attribute("Draft {i + 1}", "style") else ""
+    expect style.contains("left: {left}") and style.contains("top: {top}")
+  }
+
+  last_line = css(".plot line:last-child")
+  expect (tab.attribute(last_line, "x1"), tab.attribute(last_line, "x2"))
+    == (some("30%"), some("90%"))
+  expect tab.count(css(".plot line.abandoned")) == 2 and tab.count(css(".plot line.adjusted")) == 4
+
+  // Drafts 2 and 3 catch Dev. Draft 4 is 16 steps from Dev, but only 18 from Nico.
+  expect tab.count(css(".plot .dot-caught")) == 2 and tab.count(css(".plot .dot-too_close")) == 3
+  expect tab.attribute(css(".dot:has(.flag)"), "aria-label") == "Draft 5"
+}
+
+test "changes that cancel out make no difference" {
+  expect ending_for("2433333333").texts(css(".journey h2")) == ["Fiddling made no difference"]
+}
+
+test "an untouched portrait has a chart of one dot" {
+  tab = ending_for("3333333333")
+  expect tab.texts(css(".journey h2")) == ["No fiddling in this portrait"]
+  expect tab.count(css(".plot .dot")) == 1 and tab.count(css(".plot line")) == 0
+}
