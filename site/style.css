@@ -28,6 +28,8 @@ html {
 .page { max-width: 74rem; margin-inline: auto; padding: 0.75rem clamp(0.75rem, 3vw, 2rem) 3rem; }
 body, .page, main { background: none; color: var(--ink); }
 
+main:focus { outline: none; }
+
 h1, h2, h3 { color: inherit; font-weight: 800; }
 h1, h2, h3, p, figure { margin: 0; }
 
