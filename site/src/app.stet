@@ -1,5 +1,6 @@
 import site
 import widgets/dialog
+import widgets/toasts
 import ./keys
 import ./play
 import ./screens/desk { Desk }
@@ -35,5 +36,6 @@ view Page() {
       }
     </main>
     <dialog.ConfirmDialog/>
+    <toasts.ToastList/>
   </div>
 }

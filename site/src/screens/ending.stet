@@ -3,6 +3,7 @@ import ../art/cartoon { Sketch }
 import ../art/dot { DotSays }
 import ../play
 import ../rules/game { Game }
+import ./challenge { Challenge }
 import ./evidence { Evidence }
 import ./journey { Journey }
 import ./likeness { Likeness }
@@ -38,6 +39,7 @@ pub view Ending(game: Game) {
         <div class="next">
           if @scene == :truth {
             <button class="primary" on.click={play.start_case()}>"Next case"</button>
+            <Challenge party={game.party}/>
             <button on.click={play.leave_case()}>"Back to the kitchen"</button>
           } else {
             <button class="ghost" on.click={@is_skipped = true}>"Skip to the answer"</button>

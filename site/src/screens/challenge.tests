@@ -1,0 +1,25 @@
+import test_tabs { css, open_tab, wait }
+import ../helpers { drawn, hand_in }
+
+with test_tabs
+
+test "a friend who follows the link sees the same thief" {
+  tab = open_tab("/")
+  tab.set_frame_rate(10)
+  tab.click(css("strong", text: "Legend"))
+  tab.click("Watch the door")
+  wait(3s)
+  thief = drawn(tab, ".thief")
+  wait(5s)
+  hand_in(tab)
+  tab.click("Skip to the answer")
+  tab.click("Challenge a friend")
+  expect tab.is_visible("Link copied. Your friend will see the same thief.")
+
+  link = tab.copied() else panic("a link was copied")
+  query = link.cut('?').1 else panic("the link has a query")
+  friend = open_tab("/?{query}", browser: "friend")
+  friend.click("Watch the door")
+  wait(3s)
+  expect drawn(friend, ".thief") == thief
+}
