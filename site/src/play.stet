@@ -1,5 +1,7 @@
 // The case that's being played. The screens read it from here, and ask here for every change.
 import router
+import storage
+import ./rules/casebook { Casebook }
 import ./rules/face { Feature, Level }
 import ./rules/game { Action, Game }
 import ./rules/party { CaseNumber, Difficulty, Party, last_case }
@@ -17,6 +19,9 @@ pub var tool = Tool.pick
 
 // Where a slider is being held. It shows on the portrait, and becomes a draft once it's let go.
 pub var held: (Feature, Level)? = none
+
+live saved = storage.slot("casebook", Casebook {})
+pub live past_cases = @saved.value
 
 live has_done_rounds = @current?.book.has_done_rounds() else false
 
@@ -68,8 +73,12 @@ pub fn choose_tool(choice: Tool) {
 }
 
 pub fn hand_in() {
+  if @current?.stage != :sketching { return }
+
   let_go()
   act(:hand_in)
+  finished = copy @current else return
+  @saved.change(book => book.file(finished))
 }
 
 pub fn leave_case() { @current = none }

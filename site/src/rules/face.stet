@@ -1,4 +1,5 @@
 // What a face is made of, and how far apart two faces are.
+import json { Json }
 
 // Each feature runs along a scale, from its `low` word to its `high` word.
 pub table Feature | label: Str    | low: Str   | high: Str {
@@ -22,6 +23,7 @@ pub type Level = Int where 0 <= it <= top_level
 
 // The levels are in the order of the features above.
 pub data Face { levels: [Level; 10] }
+pub Face is Json
 
 // Every portrait begins as this face, which is in the middle of every scale.
 pub const plain_face = Face { levels: [middle_level; 10] }

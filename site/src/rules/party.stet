@@ -1,5 +1,6 @@
 // Who came to the party, and which of them took the cake. A case's number and difficulty settle
 // both, so friends who play the same case get the same thief.
+import json { Json }
 import random { Rng }
 import ./detective
 import ./face {
@@ -16,6 +17,8 @@ pub table Difficulty | label: Str | look: Duration | guest_count: Size | shared_
   sleuth             | "Sleuth"   | 4s             | 8                 | 3
   legend             | "Legend"   | 2s             | 8                 | 5
 }
+
+pub Difficulty is Json
 
 // No two guests are more alike than this.
 pub const least_steps_apart = 10

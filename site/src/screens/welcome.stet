@@ -3,6 +3,7 @@ import ../art/dot { Dot }
 import ../art/kitchen { Kitchen }
 import ../play
 import ../rules/party { Difficulty }
+import ./gallery { Gallery }
 
 pub view Welcome() {
   <div class="welcome">
@@ -24,6 +25,7 @@ pub view Welcome() {
       </Kitchen>
     </div>
   </div>
+  if play.past_cases.played > 0 { <Gallery book={play.past_cases}/> }
 }
 
 table crowd(difficulty: Difficulty) -> Str {

@@ -1,0 +1,38 @@
+// The latest portraits, each beside the thief that it was meant to be.
+import ../art/cartoon { Photo, Sketch }
+import ../rules/casebook { Casebook, Entry }
+import ../rules/face { steps_between }
+import ../rules/game { outcome_of }
+import ../rules/party { Party }
+
+pub view Gallery(book: Casebook) {
+  <section class="gallery">
+    <h2>
+      "Your casebook "
+      <small>"{book.caught} caught in {book.played.with_noun("case", "cases")}"</small>
+    </h2>
+    <ol>
+      for i, entry in book.recent key i { <Card entry={entry}/> }
+    </ol>
+  </section>
+}
+
+view Card(entry: Entry) {
+  live party = Party(entry.number, entry.difficulty)
+  live is_caught = outcome_of(entry.portrait, @party) == :caught
+  live fate = if @is_caught { "was caught" } else { "got away" }
+  live steps = steps_between(entry.portrait, @party.thief_face())
+
+  <li class="panel" class.caught={@is_caught}>
+    <div class="faces">
+      <Sketch face={entry.portrait}/>
+      <Photo
+        face={@party.thief_face()}
+        coloring={@party.guests[@party.thief].coloring}
+        has_frosting={true}
+      />
+    </div>
+    <strong>"{@party.name(@party.thief)} {@fate}"</strong>
+    <small>"{entry.difficulty.label} · {@steps.with_noun("step", "steps")} off"</small>
+  </li>
+}

@@ -1,0 +1,37 @@
+import test_tabs { css, open_tab }
+import ../helpers { drawn, ending_for, hand_in, start_sketching }
+
+with test_tabs
+
+test "finished cases from every tab are filed once each, and outlast a reload" {
+  first = ending_for("2001653333")
+  _ = ending_for("3165143333")
+  first.reload()
+  expect first.texts(css(".gallery h2 small")) == ["1 caught in 2 cases"]
+  expect first.texts(css(".gallery strong")) == ["Dev got away", "Dev was caught"]
+  expect first.texts(css(".gallery li small")) == ["Rookie · 23 steps off", "Rookie · 5 steps off"]
+  expect drawn(first, ".gallery li:first-child svg:first-child") == "3165143333"
+  expect drawn(first, ".gallery li:first-child svg:last-child") == "2001653121"
+}
+
+test "a case that was given up isn't filed" {
+  tab = start_sketching()
+  tab.click("Give up")
+  tab.click("Let them go")
+  expect tab.count(css(".gallery")) == 0
+}
+
+test "a damaged casebook doesn't stop the game" {
+  tab = open_tab("/")
+  tab.store(:local, "casebook", `{"played":1,"recent":[{"number":0}]}`)
+  tab.reload()
+  expect tab.is_visible("Watch the door") and tab.count(css(".gallery")) == 0
+}
+
+test "a full disk doesn't spoil the ending" {
+  tab = start_sketching(number: 7, level: "rookie")
+  tab.set_storage_full(true)
+  hand_in(tab)
+  tab.click("Skip to the answer")
+  expect tab.is_visible("Too close to call. It was Dev.")
+}
