@@ -41,6 +41,8 @@ h1, h2, h3, p, figure { margin: 0; }
   box-shadow: 0 5px 0 #3a2a3c26;
 }
 
+dialog { border: var(--line); border-radius: 1.25rem; background: var(--paper); color: var(--ink); }
+
 .report { display: grid; gap: 0.6rem; align-content: start; }
 .report h2 { font-size: 1.3rem; }
 

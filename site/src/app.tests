@@ -1,5 +1,26 @@
-import test_tabs { css, open_tab }
+import test_tabs { BrowserTab, css, open_tab, wait }
 
 test "the first screen sets the scene" with test_tabs {
   expect open_tab("/").texts(css("h1")) == ["Sketch the Cake Thief"]
 }
+
+test "every screen fits a small phone" with test_tabs {
+  set_time_limit(120s)
+  tab = open_tab("/?case=7&level=legend")
+  tab.set_frame_rate(10)
+  tab.resize(320, 640)
+  expect fits(tab)
+  tab.click("Watch the door")
+  expect fits(tab)
+  wait(6s)
+  expect fits(tab)
+  for _ in 0..6 { tab.click("Pick face 1") }
+  expect fits(tab)
+  tab.click("Show Dot")
+  tab.click("Skip to the answer")
+  expect fits(tab)
+  tab.click("Back to the kitchen")
+  expect fits(tab)
+}
+
+fn fits(tab: BrowserTab) -> Bool { not tab.overflows_horizontally(css("html")) }

@@ -42,3 +42,8 @@ input::-moz-range-thumb {
   border-radius: 50%;
   background: var(--berry);
 }
+
+@media (width < 40rem) {
+  .adjuster p { font-size: 0.88rem; line-height: 1.3; }
+  .sliders { row-gap: 0.2rem; }
+}

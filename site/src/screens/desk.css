@@ -5,7 +5,8 @@
   align-items: start;
 }
 
-.easel { display: grid; gap: 1.25rem; padding-top: 0.75rem; }
+/* The portrait stays in view while the tools scroll. */
+.easel { position: sticky; top: 0; grid-row: span 2; display: grid; gap: 1.25rem; padding-top: 0.75rem; }
 .actions { display: flex; flex-wrap: wrap; gap: 0.75rem; }
 .actions button { flex: 1 1 auto; min-height: 2.9rem; }
 
@@ -14,18 +15,16 @@
 .tools :global([role="tabpanel"]) { padding: 0; }
 
 @media (width < 50rem) {
-  .desk { grid-template-columns: minmax(0, 1fr); gap: 0.75rem; }
+  .desk { display: flex; flex-direction: column; gap: 0.75rem; align-items: stretch; }
 
-  /* The portrait stays in view while the tools scroll under it. */
   .easel {
-    position: sticky;
-    top: 0;
     z-index: 1;
     grid-template-columns: min(42vw, 22dvh) 1fr;
     align-items: center;
     margin-inline: -0.75rem;
     padding: 0.75rem;
     background: var(--cream);
+    box-shadow: 0 4px 6px -4px #3a2a3c55;
   }
 
   .actions { flex-direction: column; }

@@ -1,4 +1,4 @@
-.drafts { grid-column: 1 / -1; display: grid; gap: 0.4rem; }
+.drafts { display: grid; gap: 0.4rem; }
 
 h2 { font-size: 1rem; }
 h2 small { margin-inline-start: 0.4rem; color: var(--soft-ink); font-weight: 400; }

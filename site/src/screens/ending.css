@@ -25,4 +25,5 @@ h1.wrong_guest { color: var(--berry); }
   .speech { display: contents; }
   .speech > :global(div) { grid-column: 1 / -1; }
   .speech p { font-size: 1rem; }
+  .next > :global(button) { flex: 1 1 auto; }
 }

@@ -31,3 +31,8 @@ li > * { direction: ltr; }
 }
 
 .against .bar { border-radius: 0.6rem 0 0 0.6rem; background: var(--plum); text-align: left; }
+
+@media (width < 30rem) {
+  .ends { grid-template-columns: 6rem 6rem; justify-content: space-around; }
+  .ends small { grid-area: 2 / 1 / auto / -1; }
+}

@@ -1,4 +1,5 @@
-.glimpse { display: grid; gap: 0.9rem; max-width: 56rem; margin-inline: auto; }
+/* A short window gets a narrower scene, so that the face is never cropped. */
+.glimpse { display: grid; gap: 0.9rem; max-width: clamp(25rem, 160dvh - 19rem, 56rem); margin-inline: auto; }
 
 h1 { font-size: clamp(1.1rem, 3vw, 1.7rem); text-align: center; }
 
@@ -13,7 +14,7 @@ h1 { font-size: clamp(1.1rem, 3vw, 1.7rem); text-align: center; }
 .timer > div { height: 100%; background: var(--frosting); }
 
 @media (width < 40rem) {
-  .scene { height: min(130vw, 100dvh - 12rem); }
+  .scene { height: clamp(16rem, 100dvh - 12rem, 130vw); }
   .scene > :global(svg) { scale: 1.15; }
 }
 

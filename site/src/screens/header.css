@@ -5,6 +5,7 @@ header button { color: var(--ink); }
 .case { color: var(--soft-ink); font-size: 0.92rem; }
 .buttons { display: flex; margin-inline-start: auto; }
 
+.roomy { width: 36rem; }
 .rules { display: grid; gap: 0.9rem; color: var(--ink); }
 .rules h2 { outline: none; }
 .rules ol { display: grid; gap: 0.5rem; margin: 0; }

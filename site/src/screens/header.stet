@@ -45,7 +45,7 @@ pub view Header() {
 }
 
 view Rules(on.close) {
-  <dialog.Dialog aria-labelledby="rules-title" on.close={on.close()}>
+  <dialog.Dialog class="roomy" aria-labelledby="rules-title" on.close={on.close()}>
     <div class="rules">
       <h2 id="rules-title" tabindex="-1" autofocus>"How to play"</h2>
       <ol>

@@ -49,10 +49,10 @@ fn effect(gain: Int) -> Text {
 }
 
 fn hindsight(progress: Progress, handed_in: Size) -> Text {
-  if progress.best == handed_in { return "None of your drafts beat the one you handed in." }
+  if progress.best == handed_in { return "No draft was closer than the one you handed in." }
 
   lost = progress.steps_off[handed_in] - progress.steps_off[progress.best]
-  "Draft {progress.best + 1} was your best, {steps(lost)} closer than the one you handed in."
+  "Draft {progress.best + 1} was your best likeness, {steps(lost)} closer than the one you handed in."
 }
 
 fn what_if(game: Game, draft: Size) -> Text {

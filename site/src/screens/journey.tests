@@ -23,7 +23,7 @@ test "fiddling that helped is credited" {
   expect tab.texts(css(".journey h2")) == ["Fiddling made it better"]
   expect tab.texts(css(".journey > p")) == [
     "Picking got you no closer, and your 4 adjustments took you 9 steps closer. "
-      + "None of your drafts beat the one you handed in.",
+      + "No draft was closer than the one you handed in.",
   ]
   expect tab.texts(css(".draft figcaption > *")) == ["Draft 5: 10 steps off", "Dot accused Dev."]
 }
@@ -33,7 +33,7 @@ test "fiddling that hurt is blamed, and the best draft is brought out" {
   expect tab.texts(css(".journey h2")) == ["Fiddling made it worse"]
   expect tab.texts(css(".journey > p")) == [
     "Picking got you no closer, and your 2 adjustments took you 2 steps further away. "
-      + "Draft 3 was your best, 8 steps closer than the one you handed in.",
+      + "Draft 3 was your best likeness, 8 steps closer than the one you handed in.",
   ]
   expect drawn(tab, ".draft") == "3303633333"
   expect tab.texts(css(".draft figcaption > *"))

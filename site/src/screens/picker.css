@@ -31,3 +31,10 @@
 .digit { position: absolute; top: 0.25rem; left: 0.6rem; color: var(--soft-ink); font-weight: 700; }
 
 .others { display: flex; flex-wrap: wrap; justify-content: center; gap: 0.6rem; }
+
+@media (width < 40rem) {
+  .question { font-size: 0.88rem; line-height: 1.3; }
+  .offers { gap: 0.35rem; }
+  .digit, .others :global(svg) { display: none; }
+  .others button { flex: 1; padding-inline: 0.4rem; font-size: 0.92rem; }
+}

@@ -1,7 +1,7 @@
 .welcome {
   display: grid;
   grid-template-columns: minmax(0, 5fr) minmax(0, 7fr);
-  gap: 1.5rem 3rem;
+  gap: 1.5rem 4%;
   align-items: center;
   padding-block: clamp(0rem, 5vh, 3rem);
 }
@@ -34,13 +34,15 @@ h1 em {
 
 .difficulties button:hover { border-color: var(--ink); }
 .difficulties [aria-pressed="true"] { border-color: var(--ink); background: var(--butter); }
-.difficulties small { color: inherit; }
+.difficulties small { color: inherit; font-size: clamp(0.75rem, 1.2vw, 0.9rem); }
 
 .invitation { color: var(--mint); font-weight: 700; }
 
 .scene { aspect-ratio: 800 / 560; padding: 0; overflow: hidden; }
 
-@media (width < 56rem) {
-  .welcome { grid-template-columns: minmax(0, 1fr); padding-block: 0; }
-  .scene { order: -1; }
+@media (width < 48rem) {
+  .welcome { grid-template-columns: minmax(0, 1fr); gap: 1rem; max-width: 30rem; margin-inline: auto; padding-block: 0; }
+  .scene { order: -1; justify-self: center; width: min(100%, 46dvh); }
+  .pitch { gap: 0.8rem; }
+  .pitch > p { font-size: 0.95rem; }
 }

@@ -31,7 +31,7 @@ pub view Welcome() {
 table crowd(difficulty: Difficulty) -> Str {
   :rookie => "friends"
   :sleuth => "cousins"
-  :legend => "siblings"
+  :legend => "look-alikes"
 }
 
 view Difficulties() {
@@ -43,7 +43,7 @@ view Difficulties() {
         on.click={play.choose_difficulty(choice)}
       >
         <strong>{choice.label}</strong>
-        <small>"{choice.look.ms() / 1000} seconds"</small>
+        <small>"{choice.look.ms() / 1000}-second look"</small>
         <small>"{choice.guest_count} {crowd(choice)}"</small>
       </button>
     }

@@ -4,8 +4,9 @@ with test_tabs
 
 test "each difficulty says what it is, and one can be chosen" {
   tab = open_tab("/")
-  expect tab.texts(css(".difficulties small"))
-    == ["6 seconds", "6 friends", "4 seconds", "8 cousins", "2 seconds", "8 siblings"]
+  expect tab.texts(css(".difficulties small")) == [
+    "6-second look", "6 friends", "4-second look", "8 cousins", "2-second look", "8 look-alikes",
+  ]
   expect tab.texts(css("[aria-pressed=true] strong")) == ["Rookie"]
   tab.click(css("strong", text: "Legend"))
   expect tab.texts(css("[aria-pressed=true] strong")) == ["Legend"]
