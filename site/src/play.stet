@@ -25,8 +25,11 @@ pub live past_cases = @saved.value
 
 live has_done_rounds = @current?.book.has_done_rounds() else false
 
-// The case that a friend's link asks for, until it's been started.
-pub var invitation = case_in_address()
+// The case that a friend's link asks for, until it's been started. The same number is a different
+// party at another difficulty, so the invitation stands only at the link's own.
+var linked_case = case_in_address()
+var linked_difficulty = @difficulty
+pub live invitation = if @difficulty == @linked_difficulty { @linked_case } else { none }
 
 fn difficulty_in_address() -> Difficulty? { Difficulty.from_name(try router.query("level")) }
 
@@ -40,7 +43,10 @@ pub fn start_case() {
   (@tool, @held) = (:pick, none)
 
   // Otherwise a reload would offer a second look at the same thief.
-  if @invitation.take() is not none { router.replace("?") }
+  if @invitation is not none {
+    @linked_case = none
+    router.replace("?")
+  }
 }
 
 pub fn act(action: Action) {

@@ -27,3 +27,12 @@ test "a damaged link gives an ordinary game" {
   tab.click("Watch the door")
   expect tab.is_visible("Shh… footsteps. Watch the door!")
 }
+
+test "a friend's case is only offered at the friend's difficulty" {
+  tab = open_tab("/?case=42&level=sleuth")
+  tab.click(css("strong", text: "Rookie"))
+  expect tab.count(css(".invitation")) == 0
+  tab.click(css("strong", text: "Sleuth"))
+  tab.click("Watch the door")
+  expect tab.is_visible("Case 42 · Sleuth")
+}
