@@ -1,4 +1,5 @@
 import test_tabs { BrowserTab, css, open_tab, wait }
+import ./helpers { start_sketching }
 
 test "the first screen sets the scene" with test_tabs {
   expect open_tab("/").texts(css("h1")) == ["Sketch the Cake Thief"]
@@ -24,3 +25,10 @@ test "every screen fits a small phone" with test_tabs {
 }
 
 fn fits(tab: BrowserTab) -> Bool { not tab.overflows_horizontally(css("html")) }
+
+test "pressing things at random breaks nothing" with test_tabs {
+  set_time_limit(120s)
+  tab = start_sketching()
+  for _ in 0..each(0, 6) { tab.click("Pick face 1") }
+  tab.run_random_steps(60)
+}

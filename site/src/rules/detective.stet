@@ -77,6 +77,10 @@ pub fn clues(portrait: Face, guest: Face, rival: Face) -> List<Clue> {
   // The clues account for the whole of the guest's lead.
   claim result.sum(clue => clue.weight)
     == steps_between(portrait, rival) - steps_between(portrait, guest)
+  claim every clue in result {
+    clue.weight == steps_in(clue.feature, portrait, rival) - steps_in(clue.feature, portrait, guest)
+  }
+
   claim every i in 1..result.size { result[i - 1].weight >= result[i].weight }
 
   var found = List<Clue>()

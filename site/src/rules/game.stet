@@ -16,6 +16,9 @@ pub type Game {
 
 // The seed is for the variations. It has to be drawn afresh, and not worked out from the party.
 pub fn Game.new(take party: Party, seed: u32) -> Game {
+  claim identical(result.party, party) and identical(result.book, Sketchbook(seed))
+  claim result.stage == :glimpse
+
   Game { party, book: Sketchbook(seed), stage: :glimpse }
 }
 
@@ -27,6 +30,11 @@ pub fn Game.act(edit self, action: Action) {
   // There's no second look, and no touching up once the lineup has been seen.
   claim Int(@stage) >= Int(old @stage)
   claim if old @stage != :sketching { identical(@book, old @book) }
+
+  // While sketching, every move is made in the sketchbook, and nothing else touches it.
+  claim if old @stage == :sketching {
+    identical(@book, if action is :sketch(move) { (old @book).after(move) } else { old @book })
+  }
 
   match (@stage, action) {
     (:glimpse, :lose_sight) => @stage = :sketching

@@ -94,16 +94,17 @@ pub fn Sketchbook.lineage(self) -> List<Size> {
   line.reversed()
 }
 
-fn after(book: Sketchbook, move: Move) -> Sketchbook {
-  var next = book
+// This lets a claim speak of what a move would do.
+pub fn Sketchbook.after(self, move: Move) -> Sketchbook {
+  var next = self
   next.apply(move)
   next
 }
 
 // Going back after a pick or an adjustment restores the portrait, and the six faces on offer too.
 pub proof fn going_back_undoes_a_change(book: Sketchbook, move: Move) {
-  spec changed = after(book, move)
-  spec restored = after(changed, :go_back)
+  spec changed = book.after(move)
+  spec restored = changed.after(:go_back)
   claim if move is :pick(_) | :adjust(_, _) and changed.portrait() != book.portrait() {
     restored.portrait() == book.portrait() and restored.offers() == book.offers()
   }

@@ -64,3 +64,12 @@ test "a double click on the last round doesn't move the slider that appears unde
   tab.double_click("Pick face 1")
   expect tab.texts(css(".poster small")) == ["Draft 7"]
 }
+
+test "going back in the middle of a drag leaves nothing of it on the portrait" {
+  tab = open_sliders()
+  slide(tab, "Ears", 0)
+  drag_nose(tab)
+  tab.press("ctrl+z")
+  tab.pointer_up()
+  expect portrait(tab) == "3333333333" and tab.value("Nose") == "3"
+}

@@ -49,3 +49,8 @@ test "no guest is on the page while the witness sketches" {
   expect tab.count(css(".figure.sketched")) == 8
   expect tab.count(css(".figure:not(.sketched)")) == tab.count(css(".dot .figure"))
 }
+
+// If the variations were dealt from the case's number, they'd be tied to the thief.
+test "two witnesses to the same case are offered different faces" {
+  expect offers(start_sketching(number: 7)) != offers(start_sketching(number: 7))
+}
