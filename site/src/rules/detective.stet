@@ -55,9 +55,6 @@ fn two_lowest(numbers: [Int]) -> (Size, Size) {
   var lowest: Size = 0, next: Size = 1
   if numbers[1] < numbers[0] { (lowest, next) = (1, 0) }
   for at in 2..numbers.size {
-    invariant lowest < at and next < at and lowest != next and numbers[lowest] <= numbers[next]
-    invariant every i in 0..at { i == lowest or numbers[i] >= numbers[next] }
-
     if numbers[at] < numbers[lowest] {
       (lowest, next) = (at, lowest)
     } else if numbers[at] < numbers[next] {

@@ -68,6 +68,7 @@ pub fn outcome_of(portrait: Face, party: Party) -> Outcome {
 
 pub fn Game.outcome(self) -> Outcome { outcome_of(@book.portrait(), @party) }
 
+// This lets a claim speak of what an action would do.
 fn after(game: Game, action: Action) -> Game {
   var next = game
   next.act(action)

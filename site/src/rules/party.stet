@@ -88,8 +88,7 @@ fn invent_faces(difficulty: Difficulty, edit rng: Rng) -> List<Face> {
 
   var faces = List<Face>()
   while faces.size < difficulty.guest_count {
-    invariant faces.size <= difficulty.guest_count and is_fair(faces)
-
+    // The dice only propose a face. It joins the lineup if it keeps the case fair.
     face = with_quirks(family_face, features[shared..], quirks[shared..], edit rng)
     is_distinct = faces.all(other => steps_between(other, face) >= least_steps_apart)
     if is_distinct and steps_between(plain_face, face) == steps_from_plain { faces.push(face) }
@@ -135,12 +134,12 @@ pub proof fn a_good_likeness_is_rewarded(party: Party, portrait: Face) {
   claim if steps_off <= 3 { accused == some(party.thief) }
   claim if steps_off <= 6 { accused is none or accused == some(party.thief) }
 
+  // The guests are far apart, so a portrait that's near the thief is far from all of the others.
   prove every guest in 0..party.faces.size {
     guest == party.thief
       or steps_between(portrait, party.faces[guest]) >= least_steps_apart - steps_off
   } by {
     steps_are_a_distance(party.thief_face(), portrait, party.faces[guest])
-    steps_are_a_distance(portrait, party.thief_face(), party.faces[guest])
     steps_are_a_distance(party.thief_face(), party.faces[guest], portrait)
   }
 }

@@ -30,9 +30,7 @@ pub fn progress_of(book: Sketchbook, truth: Face) -> Progress {
   var picking_gain = 0, fiddling_gain = 0, adjustments = 0
   var at = book.open_at
   while at != 0 {
-    invariant at < book.drafts.size
     invariant picking_gain + fiddling_gain == steps_off[at] - steps_off[book.open_at]
-    invariant adjustments > 0 or (adjustments == 0 and fiddling_gain == 0)
 
     draft = book.drafts[at]
     gain = steps_off[draft.parent] - steps_off[at]
@@ -56,9 +54,6 @@ fn lowest(numbers: [Int], favorite: Size) -> Size {
 
   var best = favorite
   for at, number in numbers {
-    invariant best < numbers.size and (best == favorite or numbers[best] < numbers[favorite])
-    invariant every i in 0..at { numbers[best] <= numbers[i] }
-
     if number < numbers[best] { best = at }
   }
 

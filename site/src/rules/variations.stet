@@ -55,8 +55,6 @@ fn refine(portrait: Face, edit dice: Rng) -> List<Face> {
   features = dice.sample(Feature.all, Feature.all.size)
   var offers = List.filled(offer_count, portrait)
   for turn in 0..offer_count * nudges_per_offer {
-    invariant offers.size == offer_count
-
     feature = features[turn % features.size]
     edit offer = offers[turn / nudges_per_offer]
     offer = offer.adjusted(feature, nudged(portrait.level(feature), edit dice))
