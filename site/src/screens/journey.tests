@@ -1,5 +1,5 @@
 import test_tabs { BrowserTab, css }
-import ../helpers { drawn, ending_for, hand_in, slide, start_sketching }
+import ../helpers { drawn, ending_for, hand_in, offers, slide, start_sketching }
 
 with test_tabs
 
@@ -71,4 +71,16 @@ test "an untouched portrait has a chart of one dot" {
   tab = ending_for("3333333333")
   expect tab.texts(css(".journey h2")) == ["No fiddling in this portrait"]
   expect tab.count(css(".plot .dot")) == 1 and tab.count(css(".plot line")) == 0
+}
+
+test "a pick is credited with the steps that it gained" {
+  // The thief's hair is at levels 2 and 0, which is 4 steps from the plain face's.
+  tab = start_sketching(number: 7, level: "rookie")
+  while not offers(tab).has("2033333333") { tab.click("Show six more") }
+  place = offers(tab).find("2033333333") else panic("it's on offer")
+  tab.click("Pick face {place + 1}")
+  hand_in(tab)
+  tab.click("Skip to the answer")
+  expect tab.texts(css(".journey > p"))
+    == ["Picking took you 4 steps closer. No draft was closer than the one you handed in."]
 }
