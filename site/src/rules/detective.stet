@@ -36,12 +36,13 @@ pub fn examine(portrait: Face, lineup: [Face]) -> Finding {
   Finding { nearest, runner_up, lead: steps[runner_up] - steps[nearest] }
 }
 
+// The margin is written out, so that a slip in `near_tie` can't change the claims along with it.
 pub spec fn stands_out(guest: Int, portrait: Face, lineup: [Face]) -> Bool {
   require 0 <= guest < lineup.size
 
   every other in 0..lineup.size {
     other == guest
-      or steps_between(portrait, lineup[other]) - steps_between(portrait, lineup[guest]) > near_tie
+      or steps_between(portrait, lineup[other]) - steps_between(portrait, lineup[guest]) >= 3
   }
 }
 
@@ -71,6 +72,8 @@ pub data Clue { feature: Feature, weight: Int }
 
 // Returns a clue for each feature, with the strongest first.
 pub fn clues(portrait: Face, guest: Face, rival: Face) -> List<Clue> {
+  claim every feature: Feature { result.count(clue => clue.feature == feature) == 1 }
+
   // The clues account for the whole of the guest's lead.
   claim result.sum(clue => clue.weight)
     == steps_between(portrait, rival) - steps_between(portrait, guest)

@@ -41,11 +41,14 @@ pub fn Face.adjusted(self, feature: Feature, level: Level) -> Face {
 }
 
 pub fn steps_in(feature: Feature, a: Face, b: Face) -> Int {
+  claim result == max(a.level(feature), b.level(feature)) - min(a.level(feature), b.level(feature))
+
   (a.level(feature) - b.level(feature)).abs()
 }
 
 // This is the game's one measure of likeness, and every feature counts the same in it.
 pub fn steps_between(a: Face, b: Face) -> Int {
+  claim result == range_list(0, 10).sum(i => (a.levels[i] - b.levels[i]).abs())
   claim result >= 0
   claim (result == 0) == every feature: Feature { a.level(feature) == b.level(feature) }
 

@@ -31,6 +31,15 @@ pub fn Game.act(edit self, action: Action) {
   claim Int(@stage) >= Int(old @stage)
   claim if old @stage != :sketching { identical(@book, old @book) }
 
+  // An action at its own stage moves the case on to the next, and nothing else moves it.
+  claim if old @stage == :glimpse {
+    @stage == if action == :lose_sight { Stage.sketching } else { :glimpse }
+  }
+
+  claim if old @stage == :sketching {
+    @stage == if action == :hand_in { Stage.handed_in } else { :sketching }
+  }
+
   // While sketching, every move is made in the sketchbook, and nothing else touches it.
   claim if old @stage == :sketching {
     identical(@book, if action is :sketch(move) { (old @book).after(move) } else { old @book })
@@ -44,7 +53,12 @@ pub fn Game.act(edit self, action: Action) {
   }
 }
 
-pub fn Game.finding(self) -> Finding { detective.examine(@book.portrait(), @party.faces) }
+pub fn Game.finding(self) -> Finding {
+  // It's the open draft that she's shown, and this party that she compares it with.
+  claim result == detective.examine(@book.drafts[@book.open_at].face, @party.faces)
+
+  detective.examine(@book.portrait(), @party.faces)
+}
 
 pub fn Game.steps_to(self, guest: Size) -> Int {
   steps_between(@book.portrait(), @party.faces[guest])
@@ -52,6 +66,9 @@ pub fn Game.steps_to(self, guest: Size) -> Int {
 
 // Whether a guest is the nearest match, or in a near tie with it.
 pub fn Game.is_in_the_running(self, guest: Size) -> Bool {
+  require guest < @party.faces.size
+  claim result == every other in 0..@party.faces.size { @steps_to(guest) - @steps_to(other) <= 2 }
+
   @steps_to(guest) - @steps_to(@finding().nearest) <= detective.near_tie
 }
 
@@ -59,6 +76,18 @@ pub type Outcome = caught | wrong_guest | too_close
 
 // What the detective would make of a portrait. Only here is her answer compared with the truth.
 pub fn outcome_of(portrait: Face, party: Party) -> Outcome {
+  spec accused = detective.examine(portrait, party.faces).accused()
+  claim (result == :caught) == (accused == some(party.thief))
+  claim (result == :too_close) == (accused is none)
+
+  // Nobody is told that they caught the thief if their portrait is as much like another guest.
+  claim if result == :caught {
+    every guest, face in party.faces {
+      guest == party.thief
+        or steps_between(portrait, face) > steps_between(portrait, party.faces[party.thief])
+    }
+  }
+
   match detective.examine(portrait, party.faces).accused() {
     some(guest) if guest == party.thief => :caught
     some(_) => :wrong_guest
@@ -66,7 +95,12 @@ pub fn outcome_of(portrait: Face, party: Party) -> Outcome {
   }
 }
 
-pub fn Game.outcome(self) -> Outcome { outcome_of(@book.portrait(), @party) }
+pub fn Game.outcome(self) -> Outcome {
+  claim (result == :caught) == (@finding().accused() == some(@party.thief))
+  claim (result == :too_close) == (@finding().accused() is none)
+
+  outcome_of(@book.portrait(), @party)
+}
 
 // This lets a claim speak of what an action would do.
 fn after(game: Game, action: Action) -> Game {

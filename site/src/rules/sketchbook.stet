@@ -65,6 +65,23 @@ pub fn Sketchbook.apply(edit self, move: Move) {
     :go_back => before.drafts[before.drafts[before.open_at].parent].face
   }
 
+  // A change adds one draft, which records where it came from and how. Other moves add none.
+  claim @drafts.size == before.drafts.size + if makes_a_draft(before, move) { 1 } else { 0 }
+  claim if makes_a_draft(before, move) {
+    @drafts[@open_at].parent == before.open_at
+      and if move is :adjust(feature, _) {
+        @drafts[@open_at].origin == :adjusted(feature) and @round() == before.round()
+      } else {
+        @drafts[@open_at].origin == :picked and @round() == before.round() + 1
+      }
+  }
+
+  claim @open_at == match move {
+    :go_back => before.drafts[before.open_at].parent
+    :turn_to(draft) if draft < before.drafts.size => draft
+    else => if makes_a_draft(before, move) { before.drafts.size } else { before.open_at }
+  }
+
   match move {
     :pick(offer) => @add(@offers()[offer], :picked, @round() + 1)
     :keep_mine => @add(@portrait(), :picked, @round() + 1)
@@ -75,6 +92,14 @@ pub fn Sketchbook.apply(edit self, move: Move) {
     }
     :turn_to(draft) => if draft < @drafts.size { @open_at = draft }
     :go_back => @open_at = @drafts[@open_at].parent
+  }
+}
+
+spec fn makes_a_draft(book: Sketchbook, move: Move) -> Bool {
+  match move {
+    :pick(_) | :keep_mine => true
+    :adjust(feature, level) => level != book.portrait().level(feature)
+    else => false
   }
 }
 
@@ -101,11 +126,15 @@ pub fn Sketchbook.after(self, move: Move) -> Sketchbook {
   next
 }
 
-// Going back after a pick or an adjustment restores the portrait, and the six faces on offer too.
+// Going back straight after a pick, "Mine is closer" or an adjustment returns to the same draft,
+// with the same portrait, round and six faces on offer.
 pub proof fn going_back_undoes_a_change(book: Sketchbook, move: Move) {
   spec changed = book.after(move)
   spec restored = changed.after(:go_back)
-  claim if move is :pick(_) | :adjust(_, _) and changed.portrait() != book.portrait() {
-    restored.portrait() == book.portrait() and restored.offers() == book.offers()
+  claim if makes_a_draft(book, move) {
+    restored.open_at == book.open_at
+      and restored.portrait() == book.portrait()
+      and restored.round() == book.round()
+      and restored.offers() == book.offers()
   }
 }

@@ -44,3 +44,10 @@ test "any portrait that was ever on show can be had back" (moves: List<Move>) {
     expect book.portrait() == portrait
   }
 }
+
+test "going back after keeping mine returns to the round before, and its offers" {
+  before = book_after([:pick(2), :deal_again])
+  restored = book_after([:pick(2), :deal_again, :keep_mine, :go_back])
+  expect (restored.open_at, restored.round()) == (1, 1)
+  expect restored.offers() == before.offers()
+}
