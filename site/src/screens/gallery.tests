@@ -35,3 +35,24 @@ test "a full disk doesn't spoil the ending" {
   tab.click("Skip to the answer")
   expect tab.is_visible("Too close to call. It was Dev.")
 }
+
+// This is the text that the first version saved. It also shows that a browser invents the same
+// guests as the rules' own tests do, which aren't run as JavaScript.
+test "a casebook from an earlier visit shows the same thieves" {
+  entries = [
+    `{"number":9999,"difficulty":"legend","portrait":{"levels":[3,5,0,6,4,1,1,0,5,2]}}`,
+    `{"number":1234,"difficulty":"sleuth","portrait":{"levels":[3,4,0,1,1,4,5,0,1,6]}}`,
+    `{"number":7,"difficulty":"rookie","portrait":{"levels":[2,0,0,1,6,5,3,1,2,2]}}`,
+  ]
+
+  tab = open_tab("/")
+  tab.store(:local, "casebook", `{"played":9,"caught":4,"recent":[` + entries.join(",") + "]}")
+  tab.reload()
+  expect tab.texts(css(".gallery h2 small")) == ["4 caught in 9 cases"]
+  expect tab.texts(css(".gallery strong")) == ["Otto was caught", "Juno got away", "Dev was caught"]
+  expect tab.texts(css(".gallery li small"))
+    == ["Legend · 0 steps off", "Sleuth · 18 steps off", "Rookie · 1 step off"]
+  for i, thief in ["3506411052", "5450415306", "2001653121"] {
+    expect drawn(tab, ".gallery li:nth-child({i + 1}) svg:last-child") == thief
+  }
+}
