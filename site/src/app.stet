@@ -3,36 +3,35 @@ import widgets/dialog
 import widgets/toasts
 import ./keys
 import ./play
+import ./rules/game
 import ./screens/desk { Desk }
 import ./screens/ending { Ending }
 import ./screens/glimpse { Glimpse }
 import ./screens/header { Header }
 import ./screens/welcome { Welcome }
 
+// Every case is begun by the function that promises it a fresh seed.
+claim never uses game.Game.new except [play.start_case]
+
 const config = site.Config { base: "./" }
 
 view Page() {
-  live stage = play.current?.stage
-
   // Each stage replaces the whole screen, so it's shown and read from its top.
   task begin_at_top {
-    restart on @stage
+    restart on play.stage
 
     Window.scroll("html", 0, 0)
-    if @stage is not none { Window.focus("screen") }
+    if play.stage is not none { Window.focus("screen") }
   }
 
   <div class="page light" on.keydown={keys.press(event)}>
     <Header/>
     <main id="screen" tabindex="-1">
-      if play.current is some(game) {
-        match game.stage {
-          :glimpse => <Glimpse party={game.party}/>
-          :sketching => <Desk book={game.book}/>
-          :handed_in => <Ending game={game}/>
-        }
-      } else {
-        <Welcome/>
+      match play.screen {
+        none => <Welcome/>
+        some(:glimpse(sighting)) => <Glimpse sighting={sighting}/>
+        some(:sketching(book)) => <Desk book={book}/>
+        some(:handed_in(game)) => <Ending game={game}/>
       }
     </main>
     <dialog.ConfirmDialog/>

@@ -23,7 +23,7 @@ pub fn all_commands() -> List<Command<Move>> { picking_commands() + [go_back] }
 
 pub fn press(key: KeyEvent) {
   // A key that's held down would otherwise race through the rounds.
-  if play.current?.stage != :sketching or key.repeat { return }
+  if play.stage != :sketching or key.repeat { return }
 
   commands: List<Command<Move>> = if play.tool == :pick { all_commands() } else { [go_back] }
   if @listener.press(key, commands) is some(move) { play.sketch(move) }

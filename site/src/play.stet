@@ -12,7 +12,14 @@ pub table Tool | label: Str {
   adjust       | "Adjust features"
 }
 
-pub var current: Game? = none
+// The case is private, so that a screen can't read more of it than its stage allows.
+var current: Game? = none
+pub live screen = @current?.screen()
+pub live stage = @current?.stage
+
+pub live case_title =
+  @current.map(game => "Case {game.party.number} · {game.party.difficulty.label}")
+
 pub var difficulty = difficulty_in_address() else Difficulty.rookie
 
 pub var tool = Tool.pick
@@ -38,6 +45,9 @@ fn case_in_address() -> CaseNumber? { CaseNumber.of(try (try router.query("case"
 pub fn choose_difficulty(choice: Difficulty) { @difficulty = choice }
 
 pub fn start_case() {
+  // The offers' seed is drawn afresh, so it can't carry anything about the case.
+  claim before Game.new(_, seed) { last Random.below(1 << 32) returned seed }
+
   number = @invitation else CaseNumber(1 + Random.below(last_case))
   @current = Game(Party(number, @difficulty), u32(Random.below(1 << 32)))
   (@tool, @held) = (:pick, none)
@@ -79,7 +89,7 @@ pub fn choose_tool(choice: Tool) {
 }
 
 pub fn hand_in() {
-  if @current?.stage != :sketching { return }
+  if @stage != :sketching { return }
 
   let_go()
   act(:hand_in)

@@ -1,7 +1,7 @@
 // One case, from the glimpse at the door to the accusation.
 import ./detective { Finding }
 import ./face { Face, steps_between }
-import ./party { Party }
+import ./party { Coloring, Party }
 import ./sketchbook { Move, Sketchbook }
 
 pub type Stage = glimpse | sketching | handed_in
@@ -50,6 +50,34 @@ pub fn Game.act(edit self, action: Action) {
     (:sketching, :sketch(move)) => @book.apply(move)
     (:sketching, :hand_in) => @stage = :handed_in
     else => {}
+  }
+}
+
+// What can be seen through the door, and for how long.
+pub data Sighting { face: Face, coloring: Coloring, look: Duration }
+
+// All that the screens are given at each stage. The party isn't in it until the portrait is in.
+pub type Screen = glimpse(Sighting) | sketching(Sketchbook) | handed_in(Game)
+
+pub fn Game.screen(self) -> Screen {
+  claim match result {
+    // The guest at the door is the thief, just as they are in the lineup.
+    :glimpse(sighting) => @stage == :glimpse
+      and sighting.face == @party.faces[@party.thief]
+      and sighting.coloring == @party.guests[@party.thief].coloring
+      and sighting.look == @party.difficulty.look
+    :sketching(book) => @stage == :sketching and identical(book, @book)
+    :handed_in(game) => @stage == :handed_in and identical(game, self)
+  }
+
+  match @stage {
+    :glimpse => :glimpse(Sighting {
+      face: @party.thief_face(),
+      coloring: @party.guests[@party.thief].coloring,
+      look: @party.difficulty.look,
+    })
+    :sketching => :sketching(@book)
+    :handed_in => :handed_in(self)
   }
 }
 
@@ -109,13 +137,15 @@ fn after(game: Game, action: Action) -> Game {
   next
 }
 
-// Two witnesses who act alike have the same drafts and the same offers, whoever the thief is.
+// Two witnesses who act alike have the same drafts and the same offers, whoever the thief is, and
+// their desks are given just the same things.
 pub proof fn sketching_ignores_the_party(one: Game, other: Game, action: Action) {
   require identical(one.book, other.book) and one.stage == other.stage
 
   claim identical(after(one, action).book, after(other, action).book)
   claim after(one, action).book.offers() == after(other, action).book.offers()
   claim after(one, action).stage == after(other, action).stage
+  claim if one.stage == :sketching { identical(one.screen(), other.screen()) }
 }
 
 // The same portrait gets the same finding, whoever the thief is and however it was drawn.

@@ -2,7 +2,7 @@
 import ../art/cartoon { Partygoer }
 import ../art/kitchen { Kitchen }
 import ../play
-import ../rules/party { Party }
+import ../rules/game { Sighting }
 
 // These are in milliseconds. The case's own time to look comes between the two dashes.
 const suspense = 1800.0
@@ -43,9 +43,9 @@ table caption(beat: Beat) -> Str {
   else                 => "Gone!"
 }
 
-pub view Glimpse(party: Party) {
+pub view Glimpse(sighting: Sighting) {
   var elapsed = 0.0
-  live moment = beat_at(@elapsed, party.difficulty.look)
+  live moment = beat_at(@elapsed, sighting.look)
   live beat = @moment.0
   live time_left = match @beat {
     :footsteps | :arriving => 1.0
@@ -72,11 +72,7 @@ pub view Glimpse(party: Party) {
         view in_doorway() {
           if @beat is not :footsteps | :gone {
             <g class="thief" transform={pose(@beat, @moment.1)}>
-              <Partygoer
-                face={party.thief_face()}
-                coloring={party.guests[party.thief].coloring}
-                has_frosting={true}
-              />
+              <Partygoer face={sighting.face} coloring={sighting.coloring} has_frosting={true}/>
             </g>
           }
         }

@@ -1,5 +1,6 @@
 import test_tabs { css, wait }
 import ../helpers { digits, drawn, start_case }
+import ../rules/party { Party }
 
 with test_tabs
 

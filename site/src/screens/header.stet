@@ -20,23 +20,22 @@ fn give_up() {
 
 pub view Header() {
   var shows_rules = false
-  live stage = play.current?.stage
 
   <header>
-    if play.current is some(game) {
+    if play.case_title is some(title) {
       <strong class="wide-only">"Sketch the Cake Thief"</strong>
-      <span class="case">"Case {game.party.number} · {game.party.difficulty.label}"</span>
+      <span class="case">{title}</span>
     }
     <div class="buttons">
-      if @stage == :sketching {
+      if play.stage == :sketching {
         <button class="ghost small" on.click={await give_up()}>"Give up"</button>
       }
 
       // A dialog would cover the one look at the thief.
-      if @stage != :glimpse {
+      if play.stage != :glimpse {
         <button class="ghost small" aria-label="How to play" on.click={@shows_rules = true}>
           <Icon name={icons.circle_question_mark}/>
-          <span class.wide-only={@stage is not none}>"How to play"</span>
+          <span class.wide-only={play.stage is not none}>"How to play"</span>
         </button>
       }
     </div>
