@@ -5,9 +5,55 @@ import ./rules/face { Face, Feature }
 // A face is written as its ten levels, such as "3333333333".
 pub fn digits(face: Face) -> Text { face.levels.map(level => "{level}").join("") }
 
-// Reads back the one face that's drawn inside `selector`.
+// Returns the numbers in an attribute, such as a path's.
+pub fn numbers_in(tab: BrowserTab, selector: Str, attribute: Str) -> List<F64> {
+  text = tab.attribute(css(selector), attribute) else panic("{selector} has no {attribute}")
+  text.split(' ').list().filter_map(word => word.to_float())
+}
+
+// Returns the level at which a part is drawn at this size.
+fn level_at(size: F64, sizes: [F64]) -> Int {
+  sizes.find_where(it => (it - size).abs() < 0.1) else panic("no level has the size {size}")
+}
+
+// Returns the place in `palette` of a color that's set in a figure's style.
+fn paint_at(tab: BrowserTab, figure: Str, name: Str, palette: [Text]) -> Int {
+  palette.find_where(color => tab.count(css("{figure}[style*='--{name}: {color}']")) == 1)
+    else panic("the {name} isn't in its palette")
+}
+
+const fair_to_dark: List<Text> = [
+  "#fdf0bd", "#f7cf55", "#eb9a33", "#cd5f28", "#96482a", "#613a2b", "#322b3b",
+]
+
+// Reads back the one face that's drawn inside `selector`, by measuring its parts. The sizes are
+// written out here, from each scale's low word to its high one, and share nothing with the artist.
 pub fn drawn(tab: BrowserTab, selector: Str) -> Text {
-  tab.attribute(css("{selector} .figure"), "data-levels") else panic("every figure has levels")
+  figure = "{selector} .figure"
+  hair_end = numbers_in(tab, "{figure} .hair", "d")[1]
+  strand_bend = -numbers_in(tab, "{figure} .hairline + .strands", "d")[2]
+  head_width = -numbers_in(tab, "{figure} .head", "d")[0]
+  eye_radius = numbers_in(tab, "{figure} .right .eye", "ry")[0]
+  brow_thickness = numbers_in(tab, "{figure} .right .brow", "stroke-width")[0]
+  nose_radius = numbers_in(tab, "{figure} .nose", "d")[2]
+  mouth_width = -numbers_in(tab, "{figure} .mouth", "d")[0]
+  ear_radius = numbers_in(tab, "{figure} .right .ear", "ry")[0]
+  freckles = numbers_in(tab, "{figure} .right .freckles", "d").size / 3
+
+  [
+    level_at(hair_end, [-14.0, 12.0, 40.0, 58.0, 76.0, 94.0, 116.0]),
+    paint_at(tab, figure, "hair", fair_to_dark),
+    level_at(strand_bend, [0.0, 2.2, 4.3, 6.5, 8.7, 10.8, 13.0]),
+    level_at(head_width, [47.0, 51.5, 56.0, 60.5, 65.0, 69.5, 74.0]),
+    level_at(eye_radius, [4.5, 6.4, 8.3, 10.3, 12.2, 14.1, 16.0]),
+    level_at(brow_thickness, [1.4, 3.0, 4.6, 6.2, 7.8, 9.4, 11.0]),
+    level_at(nose_radius, [3.5, 5.6, 7.7, 9.8, 11.8, 13.9, 16.0]),
+    level_at(mouth_width, [7.0, 11.2, 15.3, 19.5, 23.7, 27.8, 32.0]),
+    level_at(ear_radius, [7.0, 9.7, 12.3, 15.0, 17.7, 20.3, 23.0]),
+    level_at(F64(freckles), [0.0, 1.0, 3.0, 5.0, 8.0, 11.0, 14.0]),
+  ]
+    .map(level => "{level}")
+    .join("")
 }
 
 pub fn start_case(number: Int, level: Str) -> BrowserTab {

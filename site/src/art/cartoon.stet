@@ -48,7 +48,6 @@ pub view Figure(face: Face, coloring: Coloring?, has_frosting: Bool = false) {
   <g
     class="figure"
     class.sketched={coloring is none}
-    data-levels={face.levels.map(level => "{level}").join("")}
     style.--hair={hair_colors[face.level(:hair_color)]}
     style.--skin={coloring.map(it => skin_colors[it.skin])}
     style.--shirt={coloring.map(it => cloth_colors[it.shirt])}
@@ -58,9 +57,9 @@ pub view Figure(face: Face, coloring: Coloring?, has_frosting: Bool = false) {
     <path class="shirt" d="M -62 260 L -58 130 Q -56 90 -15 86 H 15 Q 56 90 58 130 L 62 260 Z"/>
     <path class="skin" d="M -15 60 V 87 Q 0 103 15 87 V 60"/>
     <Mirrored><Ear build={@build}/></Mirrored>
-    <path class="skin" d={@build.head()}/>
+    <path class="skin head" d={@build.head()}/>
     <path class="fringe" d={@build.fringe()}/>
-    <path d={@build.hairline()}/>
+    <path class="hairline" d={@build.hairline()}/>
     <path class="strands" d={@build.top_strands()}/>
     <Mirrored>
       <g transform="translate({@build.eye_x * 1.35} 27) scale({@build.head_width / 60.0} 1)">
@@ -79,15 +78,15 @@ pub view Figure(face: Face, coloring: Coloring?, has_frosting: Bool = false) {
 }
 
 view Mirrored(children: view()) {
-  <g>children()</g>
-  <g transform="scale(-1 1)">children()</g>
+  <g class="right">children()</g>
+  <g class="left" transform="scale(-1 1)">children()</g>
 }
 
 view Ear(build: Build) {
   live radius = build.ear_radius
 
   <g transform="translate({build.head_width + @radius * 0.45 - 1.0} 8)">
-    <ellipse class="skin" rx={@radius * 0.9} ry={@radius}/>
+    <ellipse class="skin ear" rx={@radius * 0.9} ry={@radius}/>
     <path
       class="crease"
       d="M {-@radius * 0.1} {-@radius * 0.45} a {@radius * 0.45} {@radius * 0.45} 0 0 1 0 {@radius * 0.9}"
@@ -103,7 +102,7 @@ view Eye(build: Build) {
     <ellipse class="eye" rx={@radius * 0.92} ry={@radius}/>
     <circle class="pupil" cx={-@radius * 0.08} r={1.4 + @radius * 0.52}/>
     <circle class="glint" cx={@radius * 0.1} cy={-@radius * 0.26} r={@radius * 0.2}/>
-    <path stroke-width={build.brow_thickness} d="M -9 {@brow_y} q 10 -6 21 1"/>
+    <path class="brow" stroke-width={build.brow_thickness} d="M -9 {@brow_y} q 10 -6 21 1"/>
   </g>
 }
 
