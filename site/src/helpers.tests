@@ -56,6 +56,22 @@ pub fn drawn(tab: BrowserTab, selector: Str) -> Text {
     .join("")
 }
 
+const skins: List<Text> = ["#ffdfc6", "#f6c7a1", "#e3ab7b", "#c98d5f", "#ad7350"]
+
+const cloths: List<Text> = [
+  "#ef6f91", "#3fb0a5", "#f4b63f", "#6f8fe8", "#9d74d6", "#7fbf5a", "#f0794f", "#58bde6",
+]
+
+// Reads back a guest in full color: their face, and then their skin, shirt and hat, as in
+// "2001653121 252".
+pub fn photographed(tab: BrowserTab, selector: Str) -> Text {
+  skin = paint_at(tab, "{selector} .figure", "skin", skins)
+  shirt = paint_at(tab, "{selector} .figure", "shirt", cloths)
+  hat_color = tab.attribute(css("{selector} .hat [fill]"), "fill") else panic("it has a fill")
+  hat = cloths.find(hat_color) else panic("the hat isn't in its palette")
+  "{drawn(tab, selector)} {skin}{shirt}{hat}"
+}
+
 pub fn start_case(number: Int, level: Str) -> BrowserTab {
   tab = open_tab("/?case={number}&level={level}")
   tab.set_frame_rate(10)

@@ -1,5 +1,5 @@
 import test_tabs { BrowserTab, css, wait }
-import ../helpers { draw, drawn, ending_for, hand_in, portrait, start_sketching }
+import ../helpers { draw, drawn, ending_for, hand_in, photographed, portrait, start_sketching }
 
 with test_tabs
 
@@ -17,6 +17,14 @@ test "a good likeness catches the thief" {
   expect drawn(tab, ".accusation .poster") == "2001653333"
   expect drawn(tab, ".lineup li:nth-child(4)") == "2001653121"
   expect labeled(tab, ".suspicion") == ["Dev"] and labeled(tab, ".stamp") == ["Dev"]
+}
+
+test "every guest in the lineup is drawn as they were invented" {
+  tab = ending_for("3333333333")
+  expect List.filled_by(6, i => photographed(tab, ".lineup li:nth-child({i + 1})")) == [
+    "3165140201 171", "5461364651 175", "4615325005 412", "2001653121 252", "4565146053 463",
+    "0304011455 237",
+  ]
 }
 
 test "a likeness of someone else gets them accused" {

@@ -1,5 +1,5 @@
 import test_tabs { BrowserTab, css }
-import ../helpers { drawn, ending_for }
+import ../helpers { ending_for, photographed }
 
 with test_tabs
 
@@ -14,7 +14,8 @@ test "a catch is explained against the runner-up" {
   tab = ending_for("2001333333")
   expect tab.is_visible("What gave Dev away")
   expect tab.texts(css(".evidence figcaption")) == ["Nico", "Dev"]
-  expect drawn(tab, ".evidence figure:first-child") == "0304011455"
+  expect photographed(tab, ".evidence figure:first-child") == "0304011455 237"
+  expect photographed(tab, ".evidence figure:last-child") == "2001653121 252"
   expect bars(tab) == [
     "Hair color 3 toward Dev", "Face shape 3 toward Dev", "Hair length 2 toward Dev",
     "Nose 2 toward Dev", "Ears 1 toward Dev", "Mouth 1 toward Nico",

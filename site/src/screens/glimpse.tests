@@ -1,5 +1,5 @@
-import test_tabs { css, wait }
-import ../helpers { digits, drawn, start_case }
+import test_tabs { BoundingBox, css, wait }
+import ../helpers { digits, drawn, hand_in, photographed, start_case }
 import ../rules/party { Party }
 
 with test_tabs
@@ -22,6 +22,47 @@ test "the face at the door is the thief's, with frosting on it" {
   wait(3s)
   expect drawn(tab, ".thief") == digits(Party(7, :sleuth).thief_face())
   expect tab.count(css(".thief .frosting")) > 0
+}
+
+test "the guest at the door looks the same in the lineup, the report and the casebook" {
+  // In each of these, the thief's skin, shirt and hat all differ from the first guest's.
+  (number, level, thief) = each((7, "rookie", "2001653121 252"), (9999, "legend", "3506411052 116"))
+
+  tab = start_case(number, level)
+  wait(3s)
+  expect photographed(tab, ".thief") == thief
+  wait(7s)
+  hand_in(tab)
+  tab.click("Skip to the answer")
+  expect photographed(tab, ".lineup .exposed") == thief
+  expect photographed(tab, ".likeness figure:last-child") == thief
+  tab.click("Back to the kitchen")
+  expect photographed(tab, ".gallery svg:last-child") == thief
+}
+
+fn is_inside(part: BoundingBox, whole: BoundingBox) -> Bool {
+  part.x >= whole.x
+    and part.x + part.width <= whole.x + whole.width
+    and part.y >= whole.y
+    and part.y + part.height <= whole.y + whole.height
+}
+
+test "the biggest face is all in view at the door, on a phone and in a short window" {
+  set_time_limit(120s)
+  number = List.filled_by(9999, i => i + 1).first_where(it => {
+    face = Party(it, :rookie).thief_face()
+    face.level(:head) == 6 and face.level(:ears) == 6 and face.level(:hair_length) == 6
+  })
+
+  (width, height) = each((320, 568), (844, 390), (1280, 800))
+  tab = start_case(number else panic("some thief has such a face"), "rookie")
+  tab.resize(width, height)
+  wait(4s)
+  window = BoundingBox { x: 0.0, y: 0.0, width: F64(width), height: F64(height) }
+  frames = [window, tab.bounding_box(css(".scene")), tab.bounding_box(css(".hall"))]
+  for part in tab.bounding_boxes(css(".thief :is(.hair, .head, .ear)")) {
+    for frame in frames { expect is_inside(part, frame) }
+  }
 }
 
 test "the thief waits while the tab is hidden" {
