@@ -15,6 +15,16 @@ pub data Casebook { played: Size = 0, caught: Size = 0, recent: List<Entry> = []
 pub Casebook is Json
 
 pub fn Casebook.file(edit self, game: Game) {
+  claim @played == old @played + 1
+  claim @caught
+    == old @caught + if game.finding().accused() == some(game.party.thief) { 1 } else { 0 }
+
+  // The case goes on top, and only the oldest of six makes way for it.
+  claim @recent.size == min(old @recent.size + 1, 6)
+  claim @recent[0].number == game.party.number and @recent[0].difficulty == game.party.difficulty
+  claim @recent[0].portrait == game.book.portrait()
+  claim every i in 1..@recent.size { @recent[i] == (old @recent)[i - 1] }
+
   @played += 1
   if game.outcome() == :caught { @caught += 1 }
 

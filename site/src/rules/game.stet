@@ -1,5 +1,5 @@
 // One case, from the glimpse at the door to the accusation.
-import ./detective { Finding }
+import ./detective { Clue, Finding }
 import ./face { Face, steps_between }
 import ./party { Coloring, Party }
 import ./sketchbook { Move, Sketchbook }
@@ -89,6 +89,9 @@ pub fn Game.finding(self) -> Finding {
 }
 
 pub fn Game.steps_to(self, guest: Size) -> Int {
+  require guest < @party.faces.size
+  claim result == steps_between(@book.drafts[@book.open_at].face, @party.faces[guest])
+
   steps_between(@book.portrait(), @party.faces[guest])
 }
 
@@ -128,6 +131,31 @@ pub fn Game.outcome(self) -> Outcome {
   claim (result == :too_close) == (@finding().accused() is none)
 
   outcome_of(@book.portrait(), @party)
+}
+
+// The guest whom the clues set against the nearest match. After a false accusation, the interesting
+// question is what led Dot away from the thief.
+pub fn Game.rival(self) -> Size {
+  spec finding = @finding()
+  claim result < @party.faces.size and result != finding.nearest
+  claim if finding.accused() is some(guest) and guest != @party.thief {
+    result == @party.thief
+  } else {
+    every other in 0..@party.faces.size {
+      other == finding.nearest or @steps_to(result) <= @steps_to(other)
+    }
+  }
+
+  if @outcome() == :wrong_guest { @party.thief } else { @finding().runner_up }
+}
+
+pub fn Game.clues(self) -> List<Clue> {
+  claim result.sum(clue => clue.weight) == @steps_to(@rival()) - @steps_to(@finding().nearest)
+
+  // An accusation is never explained by clues that, taken together, point the other way.
+  claim if @finding().accused() is not none { result.sum(clue => clue.weight) > 0 }
+
+  detective.clues(@book.portrait(), @party.faces[@finding().nearest], @party.faces[@rival()])
 }
 
 // This lets a claim speak of what an action would do.

@@ -12,6 +12,27 @@ pub data Progress {
   best: Size,
 }
 
+// These two go over the adjustments that led to draft `at`, and add up their gains or count them.
+spec fn gained_by_adjusting(book: Sketchbook, truth: Face, at: Size) -> Int {
+  require at < book.drafts.size
+  decreases at
+
+  if at == 0 { return 0 }
+  draft = book.drafts[at]
+  gain = steps_between(book.drafts[draft.parent].face, truth) - steps_between(draft.face, truth)
+  gained_by_adjusting(book, truth, draft.parent)
+    + if draft.origin is :adjusted(_) { gain } else { 0 }
+}
+
+spec fn adjustments_behind(book: Sketchbook, at: Size) -> Int {
+  require at < book.drafts.size
+  decreases at
+
+  if at == 0 { return 0 }
+  draft = book.drafts[at]
+  adjustments_behind(book, draft.parent) + if draft.origin is :adjusted(_) { 1 } else { 0 }
+}
+
 pub fn progress_of(book: Sketchbook, truth: Face) -> Progress {
   claim result.steps_off == book.drafts.map(draft => steps_between(draft.face, truth))
 
@@ -19,6 +40,10 @@ pub fn progress_of(book: Sketchbook, truth: Face) -> Progress {
   claim result.picking_gain + result.fiddling_gain
     == result.steps_off[0] - result.steps_off[book.open_at]
   claim if result.adjustments == 0 { result.fiddling_gain == 0 }
+
+  // Fiddling is credited with the adjustments that led to the open draft, and with nothing else.
+  claim result.fiddling_gain == gained_by_adjusting(book, truth, book.open_at)
+  claim result.adjustments == adjustments_behind(book, book.open_at)
 
   // No draft beats the best, and the open draft is the best unless another really is better.
   claim result.best < book.drafts.size
@@ -31,6 +56,9 @@ pub fn progress_of(book: Sketchbook, truth: Face) -> Progress {
   var at = book.open_at
   while at != 0 {
     invariant picking_gain + fiddling_gain == steps_off[at] - steps_off[book.open_at]
+    invariant fiddling_gain + gained_by_adjusting(book, truth, at)
+      == gained_by_adjusting(book, truth, book.open_at)
+    invariant adjustments + adjustments_behind(book, at) == adjustments_behind(book, book.open_at)
 
     draft = book.drafts[at]
     gain = steps_off[draft.parent] - steps_off[at]

@@ -34,6 +34,8 @@ pub type Sketchbook {
 const first_draft = Draft { face: plain_face, origin: :blank, parent: 0, round: 0 }
 
 pub fn Sketchbook.new(seed: u32) -> Sketchbook {
+  claim result.drafts.size == 1 and result.portrait() == plain_face
+
   Sketchbook { drafts: [first_draft], open_at: 0, seed, redeals: Map() }
 }
 
@@ -110,8 +112,19 @@ fn Sketchbook.add(edit self, take face: Face, origin: Origin, round: Int) {
 
 // Returns the drafts that the open one grew out of, from the first to itself.
 pub fn Sketchbook.lineage(self) -> List<Size> {
+  claim result.first() == some(0) and result.last() == some(@open_at)
+  claim every draft in result { draft < @drafts.size }
+  claim every i in 1..result.size {
+    @drafts[result[i]].parent == result[i - 1] and result[i] != 0
+  }
+
   var line: List<Size> = [@open_at], at = @open_at
   while at != 0 {
+    invariant line.first() == some(@open_at) and line.last() == some(at)
+    invariant every i in 1..line.size {
+      @drafts[line[i - 1]].parent == line[i] and line[i - 1] != 0
+    }
+
     at = @drafts[at].parent
     line.push(at)
   }

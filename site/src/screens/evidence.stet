@@ -1,6 +1,6 @@
 // Which features carried the identification, as a tug of war between two guests.
 import ../art/cartoon { Photo }
-import ../rules/detective { Clue, clues }
+import ../rules/detective { Clue }
 import ../rules/game { Game, Outcome }
 
 // No feature can pull harder than the length of its scale.
@@ -9,10 +9,8 @@ const strongest_pull = 6.0
 pub view Evidence(game: Game) {
   live party = game.party
   live nearest = game.finding().nearest
-
-  // After a false accusation, the interesting question is what led Dot away from the thief.
-  live rival = if game.outcome() == :wrong_guest { @party.thief } else { game.finding().runner_up }
-  live found = clues(game.book.portrait(), @party.faces[@nearest], @party.faces[@rival])
+  live rival = game.rival()
+  live found = game.clues()
   live (name, rival_name) = (@party.name(@nearest), @party.name(@rival))
 
   <section class="evidence panel report">
