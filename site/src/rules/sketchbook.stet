@@ -48,6 +48,11 @@ pub fn Sketchbook.has_done_rounds(self) -> Bool { @round() >= planned_rounds }
 pub fn Sketchbook.can_go_back(self) -> Bool { @open_at != 0 }
 
 pub fn Sketchbook.offers(self) -> List<Face> {
+  // The offers vary the open draft, in its own round.
+  claim any seed: Int {
+    result == variations(@drafts[@open_at].face, @drafts[@open_at].round, seed)
+  }
+
   variations(@portrait(), @round(), @seed + (@redeals.get(@round()) else 0))
 }
 

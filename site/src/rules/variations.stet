@@ -23,7 +23,23 @@ const nudges_per_offer = 3
 pub fn theme_of(round: Int) -> (Feature, Feature)? { themes.get(round) }
 
 pub fn variations(portrait: Face, round: Int, seed: Int) -> List<Face> {
-  claim result.size == offer_count
+  claim never panics
+  claim terminates
+  claim result.size == 6
+
+  // A themed round leaves the other features alone, and between them the portrait and the offers
+  // have every level of its two. So the right level is always there, without anyone knowing it.
+  claim if theme_of(round) is some((first, second)) {
+    every feature: Feature {
+      if feature == first or feature == second {
+        every level: Level {
+          level == portrait.level(feature) or any offer in result { offer.level(feature) == level }
+        }
+      } else {
+        every offer in result { offer.level(feature) == portrait.level(feature) }
+      }
+    }
+  }
 
   var dice = random.stream(seed, round)
   if theme_of(round) is some((first, second)) {
@@ -41,6 +57,9 @@ fn explore(portrait: Face, first: Feature, second: Feature, edit dice: Rng) -> L
 }
 
 fn other_levels(current: Level, edit dice: Rng) -> List<Level> {
+  claim result.size == offer_count
+  claim every level: Level { result.has(level) == (level != current) }
+
   var levels = List<Level>()
   for level in 0..=top_level {
     if level != current { levels.push(level) }
@@ -65,6 +84,8 @@ fn refine(portrait: Face, edit dice: Rng) -> List<Face> {
 
 // Moves one or two steps, and turns round if that would run off the scale.
 fn nudged(level: Level, edit dice: Rng) -> Level {
+  claim 1 <= (result - level).abs() <= 2
+
   steps = [-2, -1, -1, 1, 1, 2][dice.below(6)]
   Level.of(level + steps) else Level(level - steps)
 }
