@@ -82,6 +82,9 @@ pub fn Game.screen(self) -> Screen {
 }
 
 pub fn Game.finding(self) -> Finding {
+  claim never panics
+  claim terminates
+
   // It's the open draft that she's shown, and this party that she compares it with.
   claim result == detective.examine(@book.drafts[@book.open_at].face, @party.faces)
 
