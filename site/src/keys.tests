@@ -35,3 +35,11 @@ test "keys do nothing during the glimpse, or behind a dialog" {
   tab.click("Got it")
   expect portrait(tab) == "3333333333"
 }
+
+test "a key that's held down picks once" {
+  tab = start_sketching()
+  tab.key_down("1")
+  tab.key_repeat("1")
+  tab.key_up("1")
+  expect tab.is_visible("Round 2 of 6")
+}

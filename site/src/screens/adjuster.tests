@@ -1,5 +1,5 @@
 import test_tabs { BrowserTab, css }
-import ../helpers { portrait, slide, start_sketching }
+import ../helpers { drawn, portrait, slide, start_sketching }
 
 with test_tabs
 
@@ -72,4 +72,27 @@ test "going back in the middle of a drag leaves nothing of it on the portrait" {
   tab.press("ctrl+z")
   tab.pointer_up()
   expect portrait(tab) == "3333333333" and tab.value("Nose") == "3"
+}
+
+// This sends the click alone, since moving the focus would let go of the slider.
+test "Dot is given the portrait that's on show, even if a slider is still held" {
+  tab = start_sketching()
+  for _ in 0..6 { tab.press("m") }
+  drag_nose(tab)
+  expect tab.texts(css(".poster small")) == ["Draft 7"]
+  tab.fire_event("Show Dot", "click")
+  expect drawn(tab, ".accusation .poster") == "3333336333"
+}
+
+test "a second finger on another slider keeps what the first one did" {
+  tab = open_sliders()
+  box = tab.bounding_box("Nose")
+  tab.finger_down("Nose", box.width * 0.5, box.height / 2.0)
+  tab.finger_move("Nose", box.width * 0.99, box.height / 2.0)
+  tab.finger_down("Ears", box.width * 0.5, box.height / 2.0, finger: 2)
+  tab.finger_move("Ears", box.width * 0.01, box.height / 2.0, finger: 2)
+  expect portrait(tab) == "3333336303"
+  tab.finger_up(finger: 2)
+  tab.finger_up()
+  expect portrait(tab) == "3333336303" and tab.texts(css(".poster small")) == ["Draft 3"]
 }

@@ -14,6 +14,18 @@ test "finished cases from every tab are filed once each, and outlast a reload" {
   expect drawn(first, ".gallery li:first-child svg:last-child") == "2001653121"
 }
 
+test "two cases that are under way at once are both filed" {
+  tabs = [start_sketching(number: 7, level: "rookie"), start_sketching(number: 9999)]
+  for tab in tabs { tab.click("Show Dot") }
+  for tab in tabs { tab.click("Show her") }
+  for tab in tabs {
+    tab.click("Skip to the answer")
+    tab.click("Back to the kitchen")
+    expect tab.texts(css(".gallery strong")) == ["Otto got away", "Dev got away"]
+    expect tab.texts(css(".gallery h2 small")) == ["0 caught in 2 cases"]
+  }
+}
+
 test "a case that was given up isn't filed" {
   tab = start_sketching()
   tab.click("Give up")

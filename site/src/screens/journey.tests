@@ -63,6 +63,27 @@ test "the chart puts each draft at its height, and forks where the witness went 
   expect tab.attribute(css(".dot:has(.flag)"), "aria-label") == "Draft 5"
 }
 
+test "each dot says what its own draft would have led to, and each line joins the right two" {
+  // The drafts after the first are 3133333333, 3163333333, 3165333333, 3165133333 and 3165143333.
+  // Ada's lead over the next guest is 0, and then 4 each time.
+  tab = ending_for("3165143333")
+  outcomes = ["too_close", "too_close", "wrong_guest", "wrong_guest", "wrong_guest", "wrong_guest"]
+  for i, outcome in outcomes {
+    expect tab.attribute("Draft {i + 1}", "class") == "plain dot dot-{outcome}"
+  }
+
+  // They're 19, 17, 20, 22, 24 and 23 steps from Dev, on a chart that goes down to 30.
+  for i, (from, to) in [(19, 17), (17, 20), (20, 22), (22, 24), (24, 23)] {
+    line = css(".plot line:nth-child({i + 1})")
+    expect (steps_at(tab, line, "y1"), steps_at(tab, line, "y2")) == (from, to)
+  }
+}
+
+fn steps_at(tab: BrowserTab, line: Str, end: Str) -> Int {
+  percent = tab.attribute(line, end)?.strip_suffix("%")?.to_float() else panic("it's a percentage")
+  (percent * 0.3).round().to_int() else panic("it's a number")
+}
+
 test "changes that cancel out make no difference" {
   expect ending_for("2433333333").texts(css(".journey h2")) == ["Fiddling made no difference"]
 }
