@@ -45,7 +45,8 @@ fn case_in_address() -> CaseNumber? { CaseNumber.of(try (try router.query("case"
 pub fn choose_difficulty(choice: Difficulty) { @difficulty = choice }
 
 pub fn start_case() {
-  // The offers' seed is drawn afresh, so it can't carry anything about the case.
+  // The offers' seed is drawn afresh once the party is settled, so neither can depend on the other.
+  claim before Party.new(_, _) { not Random.below(1 << 32) called }
   claim before Game.new(_, seed) { last Random.below(1 << 32) returned seed }
 
   number = @invitation else CaseNumber(1 + Random.below(last_case))

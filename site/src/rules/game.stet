@@ -1,6 +1,6 @@
 // One case, from the glimpse at the door to the accusation.
 import ./detective { Clue, Finding }
-import ./face { Face, steps_between }
+import ./face { Face, Feature, steps_between }
 import ./party { Coloring, Party }
 import ./sketchbook { Move, Sketchbook }
 
@@ -153,6 +153,7 @@ pub fn Game.rival(self) -> Size {
 }
 
 pub fn Game.clues(self) -> List<Clue> {
+  claim every feature: Feature { result.count(clue => clue.feature == feature) == 1 }
   claim result.sum(clue => clue.weight) == @steps_to(@rival()) - @steps_to(@finding().nearest)
 
   // An accusation is never explained by clues that, taken together, point the other way.
