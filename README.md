@@ -27,17 +27,29 @@ level, added up. Skin, shirts and hats aren't features, so they never count.
 
 | Rule | Proved | Only tested |
 |-|-|-|
-| The thief and the lineup are fixed before sketching. | No action in a case changes either. | The face at the door is the thief's. |
-| The variations never depend on the true face. | Two witnesses with the same seed who act alike get the same offers, whatever the party. | The page draws that seed afresh, and not from the case. The six all differ. |
-| Dot uses only the portrait, and declines on a near tie. | The same portrait and lineup give the same finding, whoever the thief is. She accuses a guest exactly when everyone else is more than `near_tie` steps further off. | That `near_tie` is 2, and that steps are counted as described above. |
-| Going back restores a portrait exactly. | No move changes or loses a draft, and turning to one shows its face. Going back after a change restores the portrait and its six offers. | The buttons, keys and sliders make the right moves. |
-| There's no touching up. | A case never returns to an earlier stage, and the drafts can only change while sketching. | No guest is drawn while you sketch. |
+| The thief and the lineup are fixed before sketching. | No action in a case changes either. The door is given the thief's own face, skin, shirt and hat. | They're drawn alike at the door, in the lineup and in the casebook, and the face is all in view. |
+| The variations never depend on the true face. | Two witnesses with the same seed who act alike get the same offers, and their desks are given the same things, whatever the party. The seed is drawn at random after the party is made. A round about two features offers all the remaining levels of both, and changes nothing else. | The desks of two different cases show the same faces, words, classes and labels. The six offers all differ, every feature has its round, and later rounds make three small changes in each offer. |
+| Dot uses only the portrait, and declines on a near tie. | The same portrait and lineup give the same finding, whoever the thief is, and she always reaches one. She accuses a guest exactly when everyone else is at least 3 steps further off, with steps counted as above. The thief is "caught" exactly when she accuses them. | What she says, and who's marked in the lineup. |
+| Going back restores a portrait exactly. | No move changes or loses a draft, and turning to one makes its face the portrait. Going back straight after a pick, "Mine is closer" or an adjustment restores the portrait, its round and its six offers. | The buttons, keys and sliders make the right moves, in random sessions beside a plain list of drafts. |
+| There's no touching up. | The end of the glimpse and handing in each move a case on by one stage, and nothing else moves it. The drafts can only change while sketching. | The look lasts as long as promised, no guest is drawn while you sketch, and Dot gets the portrait that's on show. |
 | Every case is fair. | A portrait within 3 steps of the thief gets them accused, and one within 6 never gets anyone else accused. The starting face gets nobody accused. | Inventing the guests comes to an end, and each is the thief about as often. Both are tried on all 29,997 cases. |
-| The ending adds up. | The clues' weights add up to the gap between the two guests. Picking and fiddling together account for the change from the first draft to the one handed in, and no draft is closer than the one called best. | How that change is split between the two, and which two guests are compared. |
+| A face looks like its levels. | Nothing. | Each level of each feature is drawn at its own size or color, and each slider moves toward the word at its end. |
+| The ending adds up. | Each feature has one clue, and their weights add up to the gap between the two guests described below. Fiddling is credited with just the adjustments that led to the portrait, and picking with the rest of the change. No draft is closer than the one called best. | The sentences, bars and chart show those figures. |
+| Old links and casebooks stay true. | Filing a case counts it once, counts a catch only if there was one, and keeps the newest six. | All 29,997 cases have the guests and the thief that they've always had. A casebook in the first version's form is read, and each finished case is filed once. |
 
-The proofs are about site/src/rules, and about calls that return. Nothing that's drawn is proved. Page
-tests read back the faces, figures, sentences and charts, and compare them with answers that were
-worked out separately.
+**Where the proofs stop.** They're about calls that return. All are in site/src/rules, but for the
+seed's, which is in play.stet and relies on Stet's experimental model of a page. Nothing that's drawn
+is proved, and nor is the rest of play.stet, which hands each screen its part of the case and passes
+the moves back.
+
+**The compiler checks** that no screen can read the case directly, that only play.stet and the
+casebook can invent a party from a number, and that only the first and last screens can start a case.
+The limits for that are in package.stet. Indexes and sums that aren't proved safe are checked as the
+page runs, and so is a saved casebook when it's read.
+
+**Page tests** read a face by measuring its parts in the SVG, and compare faces, figures, sentences and
+charts with answers that were worked out separately. They don't see the colors that a style sheet
+paints, or the message for a link that couldn't be copied.
 
 ## Where the brief was silent
 
@@ -47,14 +59,14 @@ worked out separately.
 - The clues compare the nearest guest with the runner-up, or with the real thief if Dot accused
   someone else.
 - Links and the casebook keep just a case's number and difficulty, so a change to how guests are
-  invented would change what they show. The ending's tests pin one case.
+  invented would change what they show. The tests in rules/party.tests pin every case.
 
 ## The code
 
 | In site/src | What it has |
 |-|-|
 | rules/ | Faces, the party, the variations, the sketchbook and the detective, with their claims. No vars or views |
-| play.stet, keys.stet | The case being played, and the shortcuts |
+| play.stet, keys.stet | The case being played, of which a screen gets only its own part, and the shortcuts |
 | art/ | The cartoon faces, the kitchen and Dot |
 | screens/ | Each screen and panel, with its styles and its page tests |
 
