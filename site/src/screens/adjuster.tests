@@ -96,3 +96,14 @@ test "a second finger on another slider keeps what the first one did" {
   tab.finger_up()
   expect portrait(tab) == "3333336303" and tab.texts(css(".poster small")) == ["Draft 3"]
 }
+
+test "scrolling with a finger that lands on a slider doesn't move it" {
+  tab = open_sliders()
+  tab.resize(390, 664)
+  box = tab.bounding_box("Hair color")
+  tab.finger_down("Hair color", box.width * 0.05, box.height / 2.0)
+  tab.finger_move("Hair color", box.width * 0.05, -150.0)
+  tab.finger_up()
+  expect tab.bounding_box("Hair color").y < box.y
+  expect portrait(tab) == "3333333333" and tab.value("Hair color") == "3"
+}
