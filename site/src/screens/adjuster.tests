@@ -1,4 +1,5 @@
-import test_tabs { BrowserTab, css }
+import random
+import test_tabs { BrowserTab, css, wait }
 import ../helpers { drawn, portrait, slide, start_sketching }
 
 with test_tabs
@@ -106,4 +107,69 @@ test "scrolling with a finger that lands on a slider doesn't move it" {
   tab.finger_up()
   expect tab.bounding_box("Hair color").y < box.y
   expect portrait(tab) == "3333333333" and tab.value("Hair color") == "3"
+}
+
+type Gesture = tap | finger_drag | mouse_drag | scroll
+
+// Makes a gesture on a slider, from one level toward another. Returns the level that it asks for.
+fn perform(tab: BrowserTab, gesture: Gesture, label: Str, from: Int, to: Int) -> Int? {
+  tab.hover(label)
+  box = tab.bounding_box(label)
+
+  // The thumb's middle stops 12 pixels short of each end.
+  [start, end] = [from, to].map(level => 12.0 + (box.width - 24.0) * F64(level) / 6.0)
+    else panic("there are two")
+  y = box.height / 2.0
+  match gesture {
+    :tap => {
+      tab.finger_down(label, end, y)
+      tab.finger_up()
+    }
+    :finger_drag => {
+      tab.finger_down(label, start, y)
+      tab.finger_move(label, end, y)
+      tab.finger_up()
+    }
+    :mouse_drag => {
+      tab.point_at(label, start, y)
+      tab.pointer_down()
+      tab.point_at(label, end, y + 60.0)
+      tab.pointer_up()
+    }
+    :scroll => {
+      tab.finger_down(label, start, y)
+      tab.finger_move(
+        label,
+        start + F64(to - from) * 5.0,
+        if box.y > 600.0 { -90.0 } else { 130.0 },
+      )
+      tab.finger_up()
+      return none
+    }
+  }
+
+  to
+}
+
+test "a gesture changes just what it asks for, and the sliders and the drafts agree" {
+  set_time_limit(120s)
+  tab = open_sliders()
+  tab.resize(390, 900)
+  var dice = random.new(each(1, 2)), levels = List.filled(10, 3), draft_count = 1
+  for turn in 0..4 * Gesture.all.size {
+    feature = Feature.all[dice.below(10)]
+    gesture = Gesture.all[turn % Gesture.all.size]
+    asked = perform(tab, gesture, feature.label, dice.below(7), dice.below(7))
+    if asked is some(level) and level != levels[Int(feature)] {
+      levels[Int(feature)] = level
+      draft_count += 1
+    }
+
+    // This keeps two gestures from counting as a double press.
+    wait(1s)
+    expected = levels.map(level => "{level}").join("")
+    expect portrait(tab) == expected and drawn(tab, ".drafts [aria-pressed=true]") == expected
+    expect tab.value(feature.label) == "{levels[Int(feature)]}"
+    expect tab.count(css(".drafts li")) == draft_count
+  }
 }
