@@ -84,6 +84,9 @@ pub fn let_go() {
   if @held is some((feature, level)) { sketch(:adjust(feature, level)) }
 }
 
+// A slider jumps to a finger as it lands, before the browser knows that the finger is scrolling.
+pub fn drop_held() { @held = none }
+
 pub fn choose_tool(choice: Tool) {
   let_go()
   @tool = choice
