@@ -173,3 +173,15 @@ test "a gesture changes just what it asks for, and the sliders and the drafts ag
     expect tab.count(css(".drafts li")) == draft_count
   }
 }
+
+test "a drag that carries on after going back still makes a draft" {
+  tab = open_sliders()
+  slide(tab, "Nose", 6)
+  drag_nose(tab)
+  box = tab.bounding_box("Nose")
+  tab.point_at("Nose", box.width * 0.65, box.height / 2.0)
+  tab.press("ctrl+z")
+  tab.point_at("Nose", box.width * 0.99, box.height / 2.0)
+  tab.pointer_up()
+  expect portrait(tab) == "3333336333" and tab.texts(css(".poster small")) == ["Draft 3"]
+}
