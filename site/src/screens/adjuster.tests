@@ -1,5 +1,5 @@
 import random
-import test_tabs { BrowserTab, css, wait }
+import test_tabs { BoundingBox, BrowserTab, css, wait }
 import ../helpers { drawn, portrait, slide, start_sketching }
 
 with test_tabs
@@ -109,17 +109,18 @@ test "scrolling with a finger that lands on a slider doesn't move it" {
   expect portrait(tab) == "3333333333" and tab.value("Hair color") == "3"
 }
 
+// The thumb's middle stops 12 pixels short of each end.
+fn thumb_x(slider: BoundingBox, level: Int) -> F64 {
+  12.0 + (slider.width - 24.0) * F64(level) / 6.0
+}
+
 type Gesture = tap | finger_drag | mouse_drag | scroll
 
 // Makes a gesture on a slider, from one level toward another. Returns the level that it asks for.
 fn perform(tab: BrowserTab, gesture: Gesture, label: Str, from: Int, to: Int) -> Int? {
   tab.hover(label)
   box = tab.bounding_box(label)
-
-  // The thumb's middle stops 12 pixels short of each end.
-  [start, end] = [from, to].map(level => 12.0 + (box.width - 24.0) * F64(level) / 6.0)
-    else panic("there are two")
-  y = box.height / 2.0
+  (start, end, y) = (thumb_x(box, from), thumb_x(box, to), box.height / 2.0)
   match gesture {
     :tap => {
       tab.finger_down(label, end, y)
@@ -184,4 +185,25 @@ test "a drag that carries on after going back still makes a draft" {
   tab.point_at("Nose", box.width * 0.99, box.height / 2.0)
   tab.pointer_up()
   expect portrait(tab) == "3333336333" and tab.texts(css(".poster small")) == ["Draft 3"]
+}
+
+test "whatever key interrupts a drag, and wherever it ends, the portrait on show is a draft" {
+  set_time_limit(120s)
+  tab = open_sliders()
+  box = tab.bounding_box("Nose")
+  for key in ["ctrl+z", "right", "tab", "escape"] {
+    for end in 0..=6 {
+      slide(tab, "Nose", 1)
+      slide(tab, "Nose", 5)
+      tab.point_at("Nose", thumb_x(box, 5), box.height / 2.0)
+      tab.pointer_down()
+      tab.point_at("Nose", thumb_x(box, 2), box.height / 2.0)
+      tab.press(key)
+      tab.point_at("Nose", thumb_x(box, end), box.height / 2.0)
+      tab.pointer_up()
+
+      shown = "333333{tab.value("Nose")}333"
+      expect portrait(tab) == shown and drawn(tab, ".drafts [aria-pressed=true]") == shown
+    }
+  }
 }
