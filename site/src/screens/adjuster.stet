@@ -31,6 +31,7 @@ view Slider(feature: Feature, level: Level) {
       aria-valuetext="{level + 1} of {top_level + 1}, from {feature.low} to {feature.high}"
       on.input={play.hold(feature, value)}
       on.change={play.let_go()}
+      on.pointerup={play.let_go()}
       on.pointercancel={play.drop_held()}
     />
     <small>{feature.high}</small>
