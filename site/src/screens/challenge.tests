@@ -1,5 +1,5 @@
 import test_tabs { css, open_tab, wait }
-import ../helpers { drawn, hand_in }
+import ../helpers { drawn, ending_for, hand_in }
 
 with test_tabs
 
@@ -22,4 +22,21 @@ test "a friend who follows the link sees the same thief" {
   friend.click("Watch the door")
   wait(3s)
   expect drawn(friend, ".thief") == thief
+}
+
+test "the message about the link doesn't cover the next thief" {
+  set_time_limit(120s)
+  tab = ending_for("3333333333")
+  tab.resize(667, 320)
+  for _ in 0..2 { tab.click("Challenge a friend") }
+  tab.click("Next case")
+  wait(2500ms)
+  (head, scene) = (tab.bounding_box(css(".thief .head")), tab.bounding_box(css(".scene")))
+
+  // Pointing fails if something else is in front.
+  tab.point_at(
+    css(".scene"),
+    head.x + head.width * 0.75 - scene.x,
+    head.y + head.height * 0.75 - scene.y,
+  )
 }
