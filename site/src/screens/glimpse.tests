@@ -1,5 +1,5 @@
 import test_tabs { BoundingBox, css, wait }
-import ../helpers { digits, drawn, hand_in, photographed, start_case }
+import ../helpers { digits, drawn, hand_in, photographed, start_case, start_sketching }
 import ../rules/party { Party }
 
 with test_tabs
@@ -73,4 +73,23 @@ test "the thief waits while the tab is hidden" {
   tab.show()
   wait(2s)
   expect tab.is_visible("There! Remember that face.")
+}
+
+test "nothing but the door is on show during the look, whatever happened in the case before" {
+  tab = start_sketching()
+  tab.set_storage_full(each(false, true))
+  hand_in(tab)
+  tab.click("Skip to the answer")
+  ways_out: List<Text> = ["Next case", "Back to the kitchen"]
+  for button in tab.texts(css(".next button")) {
+    if not ways_out.has(button) { tab.click(button) }
+  }
+
+  way_out = each(ways_out)
+  tab.click(way_out)
+  if way_out == "Back to the kitchen" { tab.click("Watch the door") }
+  wait(2500ms)
+
+  // The first two lines are the address and the case's title.
+  expect tab.screen().lines()[2..] == ["There! Remember that face.", "(The kitchen door)"]
 }
