@@ -70,6 +70,7 @@ paints, or the message for a link that couldn't be copied.
 | art/ | The cartoon faces, the kitchen and Dot |
 | screens/ | Each screen and panel, with its styles and its page tests |
 
-The page uses Stet's look, icons, tabs, dialogs, toasts and shortcuts. It leaves out extra/undo, which
-keeps one hidden line of history, where the game shows every draft and keeps its branches. It also
-leaves out extra/data_table, since the ending's rows are diagrams with nothing to sort or filter.
+The page uses Stet's look, icons, tabs, dialogs and shortcuts. It leaves out extra/undo, which keeps
+one hidden line of history, where the game shows every draft and keeps its branches. It leaves out
+toasts, which would outlast the ending and cover the next thief, and extra/data_table, since the
+ending's rows are diagrams with nothing to sort or filter.

@@ -1,6 +1,5 @@
 import site
 import widgets/dialog
-import widgets/toasts
 import ./keys
 import ./play
 import ./rules/game
@@ -35,6 +34,5 @@ view Page() {
       }
     </main>
     <dialog.ConfirmDialog/>
-    <toasts.ToastList/>
   </div>
 }

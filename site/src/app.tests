@@ -19,6 +19,7 @@ test "every screen fits a small phone" with test_tabs {
   expect fits(tab)
   tab.click("Show Dot")
   tab.click("Skip to the answer")
+  tab.click("Challenge a friend")
   expect fits(tab)
   tab.click("Back to the kitchen")
   expect fits(tab)

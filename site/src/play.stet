@@ -27,8 +27,10 @@ pub var tool = Tool.pick
 // Where a slider is being held. It shows on the portrait, and becomes a draft once it's let go.
 pub var held: (Feature, Level)? = none
 
-live saved = storage.slot("casebook", Casebook {})
+// The ending tells of a failed save. The slot's own notice would stay on through the next look.
+live saved = storage.slot("casebook", Casebook {}, shows_notice: false)
 pub live past_cases = @saved.value
+pub live has_save_failed = @saved.has_failed
 
 live has_done_rounds = @current?.book.has_done_rounds() else false
 

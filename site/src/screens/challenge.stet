@@ -1,19 +1,32 @@
 // A button that copies a link to the same case, for a friend to try.
 import browser
 import icons { Icon }
-import widgets/toasts
 import ../rules/party { Party }
 
-fn copy_link(party: Party) {
-  page = window.location.origin + window.location.pathname
-  link = "{page}?case={party.number}&level={party.difficulty.name}"
-  if await Clipboard.write(link) {
-    toasts.show("Link copied. Your friend will see the same thief.", kind: :success)
-  } else {
-    toasts.show("Send your friend this link: {link}", duration: 0s)
-  }
-}
+data Shared { link: Text, was_copied: Bool }
 
+// The answer is part of the ending, so that it can't be left in front of the next thief.
 pub view Challenge(party: Party) {
-  <button on.click={await copy_link(party)}><Icon name={icons.link}/>"Challenge a friend"</button>
+  var shared: Shared? = none
+
+  fn copy_link() {
+    page = window.location.origin + window.location.pathname
+    link = "{page}?case={party.number}&level={party.difficulty.name}"
+    was_copied = await Clipboard.write(link)
+    @shared = Shared { link, was_copied }
+  }
+
+  <button on.click={await copy_link()}><Icon name={icons.link}/>"Challenge a friend"</button>
+  <div class="shared" role="status">
+    if @shared is some(shared) {
+      <label>
+        if shared.was_copied {
+          "Link copied. Your friend will see the same thief."
+        } else {
+          "The link couldn't be copied for you, so here it is."
+        }
+        <input readonly value={shared.link}/>
+      </label>
+    }
+  </div>
 }

@@ -17,6 +17,7 @@ test "a friend who follows the link sees the same thief" {
   expect tab.is_visible("Link copied. Your friend will see the same thief.")
 
   link = tab.copied() else panic("a link was copied")
+  expect tab.value(css(".shared input")) == link
   query = link.cut('?').1 else panic("the link has a query")
   friend = open_tab("/?{query}", browser: "friend")
   friend.click("Watch the door")
@@ -32,11 +33,8 @@ test "the message about the link doesn't cover the next thief" {
   tab.click("Next case")
   wait(2500ms)
   (head, scene) = (tab.bounding_box(css(".thief .head")), tab.bounding_box(css(".scene")))
+  (x, y) = (head.x + head.width * 0.75 - scene.x, head.y + head.height * 0.75 - scene.y)
 
   // Pointing fails if something else is in front.
-  tab.point_at(
-    css(".scene"),
-    head.x + head.width * 0.75 - scene.x,
-    head.y + head.height * 0.75 - scene.y,
-  )
+  expect tab.point_at(css(".scene"), x, y) succeeds
 }

@@ -39,14 +39,17 @@ pub view Ending(game: Game) {
         <div class="next">
           if @scene == :truth {
             <button class="primary" on.click={play.start_case()}>"Next case"</button>
-            <Challenge party={game.party}/>
             <button on.click={play.leave_case()}>"Back to the kitchen"</button>
+            <Challenge party={game.party}/>
           } else {
             <button class="ghost" on.click={@is_skipped = true}>"Skip to the answer"</button>
           }
         </div>
       </div>
     </div>
+    if play.has_save_failed {
+      <p class="alert warning" role="alert">"Your casebook couldn't be saved on this device."</p>
+    }
     <Lineup game={game} scene={@scene}/>
     if @scene == :truth {
       <div class="reports">

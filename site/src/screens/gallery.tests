@@ -40,12 +40,14 @@ test "a damaged casebook doesn't stop the game" {
   expect tab.is_visible("Watch the door") and tab.count(css(".gallery")) == 0
 }
 
-test "a full disk doesn't spoil the ending" {
+test "a full disk doesn't spoil the ending, which tells of it" {
   tab = start_sketching(number: 7, level: "rookie")
-  tab.set_storage_full(true)
+  is_full = each(true, false)
+  tab.set_storage_full(is_full)
   hand_in(tab)
   tab.click("Skip to the answer")
   expect tab.is_visible("Too close to call. It was Dev.")
+  expect tab.is_visible("Your casebook couldn't be saved on this device.") == is_full
 }
 
 // This is the text that the first version saved. It also shows that a browser invents the same
