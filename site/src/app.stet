@@ -3,6 +3,7 @@ import widgets/dialog
 import ./keys
 import ./play
 import ./rules/game
+import ./screens/challenge { BrowserCopier, Copier }
 import ./screens/desk { Desk }
 import ./screens/ending { Ending }
 import ./screens/glimpse { Glimpse }
@@ -11,6 +12,8 @@ import ./screens/welcome { Welcome }
 
 // Every case is begun by the function that promises it a fresh seed.
 claim never uses game.Game.new except [play.start_case]
+
+with Copier = BrowserCopier {}
 
 const config = site.Config { base: "./" }
 

@@ -3,6 +3,19 @@ import browser
 import icons { Icon }
 import ../rules/party { Party }
 
+// A page test can't replace the Clipboard itself, but it can replace this.
+pub port Copier {
+  write(text: Str) within forever -> copied | refused
+}
+
+pub data BrowserCopier {}
+
+pub BrowserCopier is Copier {
+  fn write(self, text: Str) -> Copier.write {
+    if await Clipboard.write(text) { :copied } else { :refused }
+  }
+}
+
 data Shared { link: Text, was_copied: Bool }
 
 // The answer is part of the ending, so that it can't be left in front of the next thief.
@@ -12,7 +25,7 @@ pub view Challenge(party: Party) {
   fn copy_link() {
     page = window.location.origin + window.location.pathname
     link = "{page}?case={party.number}&level={party.difficulty.name}"
-    was_copied = await Clipboard.write(link)
+    was_copied = (await Copier.write(link)) is :copied
     @shared = Shared { link, was_copied }
   }
 

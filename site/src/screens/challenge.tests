@@ -38,3 +38,18 @@ test "the message about the link doesn't cover the next thief" {
   // Pointing fails if something else is in front.
   expect tab.point_at(css(".scene"), x, y) succeeds
 }
+
+type RefusingCopier {}
+
+RefusingCopier is Copier {
+  fn write(self, text: Str) -> Copier.write { :refused }
+}
+
+test "a link that can't be copied is shown, next in line for the keyboard"
+    with Copier = RefusingCopier {} {
+  tab = ending_for("3333333333")
+  tab.press_in("Challenge a friend", "enter")
+  expect tab.texts(css(".shared")) == ["The link couldn't be copied for you, so here it is."]
+  tab.press("tab")
+  expect tab.value(css(":focus")).ends_with("/?case=7&level=rookie")
+}
