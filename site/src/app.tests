@@ -33,3 +33,10 @@ test "pressing things at random breaks nothing" with test_tabs {
   for _ in 0..each(0, 6) { tab.click("Pick face 1") }
   tab.run_random_steps(60)
 }
+
+test "a reload asks before it throws the drafts away" with test_tabs {
+  tab = start_sketching()
+  tab.click("Pick face 1")
+  tab.reload()
+  expect tab.browser_messages() == ["Leave site?"]
+}
