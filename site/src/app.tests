@@ -1,5 +1,5 @@
 import test_tabs { BrowserTab, css, open_tab, wait }
-import ./helpers { start_sketching }
+import ./helpers { hand_in, start_sketching }
 
 test "the first screen sets the scene" with test_tabs {
   expect open_tab("/").texts(css("h1")) == ["Sketch the Cake Thief"]
@@ -39,4 +39,38 @@ test "a reload asks before it throws the drafts away" with test_tabs {
   tab.click("Pick face 1")
   tab.reload()
   expect tab.browser_messages() == ["Leave site?"]
+}
+
+type Place = first_screen | door | bare_desk | sliders | gave_up | verdict | reports | casebook
+
+// Plays a case as far as one place.
+fn reach(place: Place) -> BrowserTab {
+  tab = open_tab("/?case=7&level=legend")
+  tab.set_frame_rate(10)
+  if place == :first_screen { return tab }
+  tab.click("Watch the door")
+  wait(3s)
+  if place == :door { return tab }
+  wait(3s)
+  if place == :bare_desk { return tab }
+  for _ in 0..6 { tab.press("1") }
+  if place == :sliders { return tab }
+  if place == :gave_up {
+    for button in ["Give up", "Let them go"] { tab.click(button) }
+    return tab
+  }
+
+  hand_in(tab)
+  if place == :verdict { return tab }
+  tab.click("Skip to the answer")
+  if place == :casebook { tab.click("Back to the kitchen") }
+  tab
+}
+
+// At the door, a question would stop the clock with the thief in view.
+test "reloading or leaving asks first while sketching, and at no other time" with test_tabs {
+  place = each(Place.all)
+  tab = reach(place)
+  if each(true, false) { tab.reload() } else { tab.visit("/?case=8&level=rookie") }
+  expect tab.browser_messages().size == if place is :bare_desk | :sliders { 1 } else { 0 }
 }
