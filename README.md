@@ -11,7 +11,7 @@ only witness. Can Detective Dot pick the thief out of the party from your portra
    came, and whether your fiddling made the portrait better or worse.
 
 "Challenge a friend" copies a link to the same case. Your last six portraits and your tally are kept
-in the browser. A case that's under way isn't, so a reload abandons it.
+in the browser. A case that's under way isn't, so the browser asks before you leave a sketch.
 
 It's written in Stet, whose pages are experimental. It has only been tried in Chromium.
 

@@ -1,3 +1,4 @@
+import router
 import site
 import widgets/dialog
 import ./keys
@@ -24,6 +25,13 @@ view Page() {
 
     Window.scroll("html", 0, 0)
     if play.stage is not none { Window.focus("screen") }
+  }
+
+  // The drafts aren't saved, and the thief won't come past again.
+  task guard_the_drafts {
+    run while play.stage == :sketching
+
+    await router.ask_before_leaving("Leave this case? Your drafts will be thrown away.")
   }
 
   <div class="page light" on.keydown={keys.press(event)}>
