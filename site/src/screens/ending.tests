@@ -82,3 +82,21 @@ test "the next case has a new thief and a clean sketchbook" {
   expect portrait(tab) == "3333333333" and tab.is_visible("Round 1 of 6")
   expect tab.count(css(".drafts li")) == 1
 }
+
+// Clicks a point of the window, whatever is there.
+fn click_at(tab: BrowserTab, x: F64, y: F64) {
+  page = tab.bounding_box(css(".page"))
+  tab.point_at(css(".page"), x - page.x, y - page.y)
+  tab.pointer_down()
+  tab.pointer_up()
+}
+
+test "skipping a moment too late doesn't start the next case" {
+  tab = start_sketching(number: 7, level: "rookie")
+  hand_in(tab)
+  wait(6200ms)
+  skip = tab.bounding_box("Skip to the answer")
+  wait(500ms)
+  click_at(tab, skip.x + skip.width / 2.0, skip.y + skip.height / 2.0)
+  expect tab.texts(css("h1")) == ["Too close to call. It was Dev."]
+}
