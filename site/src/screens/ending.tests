@@ -100,3 +100,22 @@ test "skipping a moment too late doesn't start the next case" {
   click_at(tab, skip.x + skip.width / 2.0, skip.y + skip.height / 2.0)
   expect tab.texts(css("h1")) == ["Too close to call. It was Dev."]
 }
+
+// This holds wherever the layout puts the buttons.
+test "no button that appears by itself can be pressed before it's been seen, and all can soon after" {
+  tab = start_sketching(number: 7, level: each("rookie", "legend"))
+  hand_in(tab)
+  var on_show = tab.texts(css("main button")), unseen_for = 0ms
+  for _ in 0..100 {
+    wait(100ms)
+    unseen_for -= 100ms
+    buttons = tab.texts(css("main button"))
+    if buttons != on_show { (on_show, unseen_for) = (buttons, 700ms) }
+
+    // The chart's dots only choose which draft is shown.
+    if unseen_for > 0ms { expect tab.texts(css("main button:enabled:not(.dot)")) == [] }
+  }
+
+  expect tab.texts(css("main button:enabled:not(.dot)"))
+    == ["Next case", "Back to the kitchen", "Challenge a friend"]
+}
