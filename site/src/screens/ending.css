@@ -8,7 +8,7 @@ h1 { font-size: clamp(1.3rem, 3.6vw, 2.4rem); }
 h1.caught { color: var(--mint); }
 h1.wrong_guest { color: var(--berry); }
 
-.next { display: flex; flex-wrap: wrap; gap: 0.6rem; min-height: 2.5rem; }
+.next { display: flex; flex-wrap: wrap; gap: 0.6rem; min-width: 0; min-height: 2.5rem; margin: 0; padding: 0; border: 0; }
 
 .reports { display: grid; grid-template-columns: repeat(2, minmax(0, 1fr)); gap: 1.5rem; animation: rise 0.6s 0.4s backwards; }
 
@@ -23,7 +23,7 @@ h1.wrong_guest { color: var(--berry); }
 @media (width < 40rem) {
   .accusation { grid-template-columns: 7rem minmax(0, 1fr); gap: 0.9rem 1.1rem; }
   .speech { display: contents; }
-  .speech > :global(div) { grid-column: 1 / -1; }
+  .speech > :global(:is(div, fieldset)) { grid-column: 1 / -1; }
   .speech p { font-size: 1rem; }
   .next > :global(button) { flex: 1 1 auto; }
 }

@@ -12,6 +12,7 @@ import ./lineup { Lineup, Scene }
 pub view Ending(game: Game) {
   var reached = Scene.comparing(0)
   var is_skipped = false
+  var has_settled = false
   live scene = if @is_skipped { Scene.truth } else { @reached }
 
   task investigate {
@@ -23,6 +24,10 @@ pub view Ending(game: Game) {
     @reached = :verdict
     await sleep(2600ms)
     @reached = :truth
+
+    // The buttons appear where "Skip" was, and a click may still be on its way to that.
+    await sleep(1s)
+    @has_settled = true
   }
 
   <div class="ending">
@@ -36,7 +41,7 @@ pub view Ending(game: Game) {
           if @scene == :truth { {headline(game)} } else { "Who took the cake?" }
         </h1>
         <DotSays><p>{speech(game, @scene)}</p></DotSays>
-        <div class="next">
+        <fieldset class="next" disabled={@scene == :truth and not @is_skipped and not @has_settled}>
           if @scene == :truth {
             <button class="primary" on.click={play.start_case()}>"Next case"</button>
             <button on.click={play.leave_case()}>"Back to the kitchen"</button>
@@ -44,7 +49,7 @@ pub view Ending(game: Game) {
           } else {
             <button class="ghost" on.click={@is_skipped = true}>"Skip to the answer"</button>
           }
-        </div>
+        </fieldset>
       </div>
     </div>
     if play.has_save_failed {
