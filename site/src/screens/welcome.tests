@@ -36,3 +36,7 @@ test "a friend's case is only offered at the friend's difficulty" {
   tab.click("Watch the door")
   expect tab.is_visible("Case 42 · Sleuth")
 }
+
+test "a link that has lost its difficulty isn't taken for a friend's case" {
+  expect open_tab("/?case=42&level=legend.").count(css(".invitation")) == 0
+}
