@@ -40,3 +40,15 @@ test "a friend's case is only offered at the friend's difficulty" {
 test "a link that has lost its difficulty isn't taken for a friend's case" {
   expect open_tab("/?case=42&level=legend.").count(css(".invitation")) == 0
 }
+
+test "a link that's cut short or run on offers the friend's own case, or none" {
+  link = "/?case=4217&level=legend"
+  arrived = each(
+    List.filled_by(link.size, i => copy link[..i + 1]) + [".", ")", "%20"].map(it => link + it)
+  )
+  tab = open_tab(arrived)
+  is_offered = tab.count(css(".invitation")) > 0
+  expect is_offered or arrived != link
+  tab.click("Watch the door")
+  if is_offered { expect tab.texts(css(".case")) == ["Case 4217 · Legend"] }
+}
