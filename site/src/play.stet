@@ -37,8 +37,8 @@ live has_done_rounds = @current?.book.has_done_rounds() else false
 // The case that a friend's link asks for, until it's been started. The same number is a different
 // party at another difficulty, so the invitation stands only at the link's own.
 var linked_case = case_in_address()
-var linked_difficulty = @difficulty
-pub live invitation = if @difficulty == @linked_difficulty { @linked_case } else { none }
+var linked_difficulty = difficulty_in_address()
+pub live invitation = if @linked_difficulty == @difficulty { @linked_case } else { none }
 
 fn difficulty_in_address() -> Difficulty? { Difficulty.from_name(try router.query("level")) }
 
