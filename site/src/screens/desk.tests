@@ -67,3 +67,14 @@ test "witnesses to different thieves who act alike see the same desk" {
   for tab in tabs { slide(tab, "Nose", 5) }
   expect_alike(tabs[0], tabs[1])
 }
+
+test "tabbing back up the sliders doesn't hide them behind the portrait" {
+  set_time_limit(120s)
+  tab = start_sketching()
+  tab.resize(640, 400)
+  tab.click("Adjust features")
+  tab.focus("Freckles")
+  for _ in 0..4 { tab.press("shift+tab") }
+  expect tab.is_focused("Eyebrows")
+  expect not tab.bounding_box("Eyebrows").overlaps(tab.bounding_box(css(".easel")))
+}
