@@ -1,4 +1,4 @@
-import test_tabs { BrowserTab, css, open_tab, wait }
+import test_tabs { BoundingBox, BrowserTab, css, open_tab, wait }
 import ./helpers { hand_in, start_sketching }
 
 test "the first screen sets the scene" with test_tabs {
@@ -73,4 +73,42 @@ test "reloading or leaving asks first while sketching, and at no other time" wit
   tab = reach(place)
   if each(true, false) { tab.reload() } else { tab.visit("/?case=8&level=rookie") }
   expect tab.browser_messages().size == if place is :bare_desk | :sliders { 1 } else { 0 }
+}
+
+// Whether the middle of the focused control is in the window, and clear of the pinned portrait.
+fn focus_is_in_view(tab: BrowserTab, window: BoundingBox) -> Bool {
+  box = tab.bounding_box(css(":focus"))
+  middle = BoundingBox {
+    x: box.x + box.width / 2.0,
+    y: box.y + box.height / 2.0,
+    width: 1.0,
+    height: 1.0,
+  }
+
+  pinned = css(".easel:not(:focus-within)")
+  middle.overlaps(window)
+    and not (tab.count(pinned) == 1 and middle.overlaps(tab.bounding_box(pinned)))
+}
+
+test "a control can be seen when Tab reaches it from either side" with test_tabs {
+  set_time_limit(5m)
+  tab = reach(each(Place.bare_desk, Place.sliders, Place.reports, Place.casebook))
+  for (width, height) in [(320, 568), (640, 400), (780, 1000), (844, 390)] {
+    tab.resize(width, height)
+    window = BoundingBox { x: 0.0, y: 0.0, width: F64(width), height: F64(height) }
+    controls = tab.count(css("main :is(button, input)"))
+    tab.focus("How to play")
+    var steps = 0
+    for _ in 0..controls {
+      tab.press("tab")
+      if tab.count(css("main :focus")) == 0 { break }
+      if tab.count(css(":is(button, input):focus")) == 1 { expect focus_is_in_view(tab, window) }
+      steps += 1
+    }
+
+    for _ in 0..steps {
+      tab.press("shift+tab")
+      if tab.count(css(":is(button, input):focus")) == 1 { expect focus_is_in_view(tab, window) }
+    }
+  }
 }
