@@ -20,3 +20,11 @@ test "each feature is compared with the thief's, even if someone else was accuse
 test "a perfect likeness is cheered" {
   expect ending_for("2001653121").is_visible("A perfect likeness, down to the last freckle!")
 }
+
+test "each scale says which way it runs" {
+  tab = ending_for("3165143333")
+  expect tab.texts(css(".likeness li small")).chunks(2).map(ends => ends.join(" to ")) == [
+    "cropped to long", "fair to dark", "straight to curly", "narrow to round", "beady to huge",
+    "thin to bushy", "button to big", "tiny to wide", "small to large", "none to lots",
+  ]
+}
