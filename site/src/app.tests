@@ -112,3 +112,7 @@ test "a control can be seen when Tab reaches it from either side" with test_tabs
     }
   }
 }
+
+test "no screen keeps anything in a tooltip, which only a mouse can open" with test_tabs {
+  expect reach(each(Place.all)).count(css("body :is([title], title)")) == 0
+}
