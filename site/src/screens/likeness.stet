@@ -43,7 +43,9 @@ view Scale(feature: Feature, portrait: Face, truth: Face) {
 
   <li>
     <span class="feature">{feature.label}</span>
-    <span class="scale" title="From {feature.low} to {feature.high}">
+    <span class="scale">
+      <small>{feature.low}</small>
+      <small>{feature.high}</small>
       <span
         class="gap"
         style.left="{along(min(@drawn, @real))}%"
