@@ -51,6 +51,9 @@ pub fn start_case() {
   claim before Party.new(_, _) { not Random.below(1 << 32) called }
   claim before Game.new(_, seed) { last Random.below(1 << 32) returned seed }
 
+  // Drawing again until the offers suited the thief would tie them together too.
+  claim before Random.below(limit) { limit != 1 << 32 or not Random.below(1 << 32) called }
+
   number = @invitation else CaseNumber(1 + Random.below(last_case))
   @current = Game(Party(number, @difficulty), u32(Random.below(1 << 32)))
   (@tool, @held) = (:pick, none)

@@ -1,6 +1,6 @@
 // One case, from the glimpse at the door to the accusation.
 import ./detective { Clue, Finding }
-import ./face { Face, Feature, steps_between }
+import ./face { Face, Feature, steps_between, steps_in }
 import ./party { Coloring, Party }
 import ./sketchbook { Move, Sketchbook }
 
@@ -155,6 +155,16 @@ pub fn Game.rival(self) -> Size {
 pub fn Game.clues(self) -> List<Clue> {
   claim every feature: Feature { result.count(clue => clue.feature == feature) == 1 }
   claim result.sum(clue => clue.weight) == @steps_to(@rival()) - @steps_to(@finding().nearest)
+
+  // No feature is blamed for another's steps, and the first and last clues are the strongest.
+  spec portrait = @book.drafts[@book.open_at].face
+  claim every clue in result {
+    clue.weight
+      == steps_in(clue.feature, portrait, @party.faces[@rival()])
+        - steps_in(clue.feature, portrait, @party.faces[@finding().nearest])
+  }
+
+  claim every i in 1..result.size { result[i - 1].weight >= result[i].weight }
 
   // An accusation is never explained by clues that, taken together, point the other way.
   claim if @finding().accused() is not none { result.sum(clue => clue.weight) > 0 }
