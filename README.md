@@ -10,8 +10,9 @@ only witness. Can Detective Dot pick the thief out of the party from your portra
 3. **Show Dot.** The ending shows whom she accuses, which features carried it, how close each one
    came, and whether your fiddling made the portrait better or worse.
 
-"Challenge a friend" copies a link to the same case. Your last six portraits and your tally are kept
-in the browser. A case that's under way isn't, so the browser asks before you leave a sketch.
+"Challenge a friend" copies a link to the same case, and a damaged link gives an ordinary game. Your
+last six portraits and your tally are kept in the browser. A case that's under way isn't, so the
+browser asks before you leave a sketch.
 
 It's written in Stet, whose pages are experimental. It has only been tried in Chromium.
 
@@ -28,13 +29,13 @@ level, added up. Skin, shirts and hats aren't features, so they never count.
 | Rule | Proved | Only tested |
 |-|-|-|
 | The thief and the lineup are fixed before sketching. | No action in a case changes either. The door is given the thief's own face, skin, shirt and hat. | They're drawn alike at the door, in the lineup and in the casebook, and the face is all in view. |
-| The variations never depend on the true face. | Two witnesses with the same seed who act alike get the same offers, and their desks are given the same things, whatever the party. The seed is drawn at random after the party is made. A round about two features offers all the remaining levels of both, and changes nothing else. | The desks of two different cases show the same faces, words, classes and labels. The six offers all differ, every feature has its round, and later rounds make three small changes in each offer. |
+| The variations never depend on the true face. | Two witnesses with the same seed who act alike get the same offers, and their desks are given the same things, whatever the party. The seed is drawn at random, once, after the party is made. A round about two features offers all the remaining levels of both, and changes nothing else. | The desks of two different cases show the same faces, words, classes and labels. The six offers all differ, every feature has its round, and later rounds make three small changes in each offer. |
 | Dot uses only the portrait, and declines on a near tie. | The same portrait and lineup give the same finding, whoever the thief is, and she always reaches one. She accuses a guest exactly when everyone else is at least 3 steps further off, with steps counted as above. The thief is "caught" exactly when she accuses them. | What she says, and who's marked in the lineup. |
-| Going back restores a portrait exactly. | No move changes or loses a draft, and turning to one makes its face the portrait. Going back straight after a pick, "Mine is closer" or an adjustment restores the portrait, its round and its six offers. | The buttons, keys and sliders make the right moves, in random sessions beside a plain list of drafts. |
-| There's no touching up. | The end of the glimpse and handing in each move a case on by one stage, and nothing else moves it. The drafts can only change while sketching. | The look lasts as long as promised, no guest is drawn while you sketch, and Dot gets the portrait that's on show. |
+| Going back restores a portrait exactly. | No move changes or loses a draft, and turning to one makes its face the portrait. Going back straight after a pick, "Mine is closer" or an adjustment restores the portrait, its round and its six offers. | The buttons, keys and sliders make the right moves, in random sessions beside a plain list of drafts. A released slider always leaves a draft on show, and scrolling over one changes nothing. |
+| There's no touching up. | The end of the glimpse and handing in each move a case on by one stage, and nothing else moves it. The drafts can only change while sketching. | The look lasts as long as promised with no message over it, no guest is drawn while you sketch, and Dot gets the portrait that's on show. |
 | Every case is fair. | A portrait within 3 steps of the thief gets them accused, and one within 6 never gets anyone else accused. The starting face gets nobody accused. | Inventing the guests comes to an end, and each is the thief about as often. Both are tried on all 29,997 cases. |
 | A face looks like its levels. | Nothing. | Each level of each feature is drawn at its own size or color, and each slider moves toward the word at its end. |
-| The ending adds up. | Each feature has one clue, and their weights add up to the gap between the two guests described below. Fiddling is credited with just the adjustments that led to the portrait, and picking with the rest of the change. No draft is closer than the one called best. | The sentences, bars and chart show those figures. |
+| The ending adds up. | Each feature has one clue, weighed by its own steps, and they're in order of weight. The weights add up to the gap between the two guests described below. Fiddling is credited with just the adjustments that led to the portrait, and picking with the rest of the change. No draft is closer than the one called best. | The sentences, bars and chart show those figures. |
 | Old links and casebooks stay true. | Filing a case counts it once, counts a catch only if there was one, and keeps the newest six. | All 29,997 cases have the guests and the thief that they've always had. A casebook in the first version's form is read, and each finished case is filed once. |
 
 **Where the proofs stop.** They're about calls that return. All are in site/src/rules, but for the
@@ -48,8 +49,18 @@ The limits for that are in package.stet. Indexes and sums that aren't proved saf
 page runs, and so is a saved casebook when it's read.
 
 **Page tests** read a face by measuring its parts in the SVG, and compare faces, figures, sentences and
-charts with answers that were worked out separately. They don't see the colors that a style sheet
-paints, or the message for a link that couldn't be copied.
+charts with answers that were worked out separately. They also follow the keyboard's focus round the
+screens. They don't see the colors that a style sheet paints, or whether one part of a face hides
+another.
+
+## Open questions
+
+- Should a case that's under way outlast a reload? It doesn't, and a phone may close a tab without
+  asking. Saving it would need a rule for a reload during the look.
+- Should short hair be redrawn? With straight hair and large ears, the three shortest lengths look
+  almost alike, which can cost a witness two steps that they couldn't have seen.
+- Should a link to a case that's already in the casebook count again? It does, although the first
+  screen shows its thief. But two people who share a browser may both want a turn.
 
 ## Where the brief was silent
 
