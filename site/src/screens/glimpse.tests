@@ -1,4 +1,4 @@
-import test_tabs { BoundingBox, css, wait }
+import test_tabs { BoundingBox, becomes_true, css, wait }
 import ../helpers { digits, drawn, hand_in, photographed, start_case, start_sketching }
 import ../rules/party { Party }
 
@@ -14,6 +14,16 @@ test "the thief stands still for as long as the first screen promised, and is th
   wait(1s * seconds - 300ms)
   expect tab.attribute(css(".thief"), "transform") == still
   wait(900ms)
+  expect tab.count(css(".thief")) == 0
+}
+
+test "with reduced motion, the thief of a two-second look is on show for two seconds" {
+  tab = start_case(7, "legend")
+  tab.set_reduced_motion(true)
+  expect becomes_true(5s, () => tab.count(css(".thief")) == 1)
+  wait(1900ms)
+  expect tab.count(css(".thief")) == 1
+  wait(200ms)
   expect tab.count(css(".thief")) == 0
 }
 
