@@ -1,4 +1,4 @@
-import test_tabs { BoundingBox, becomes_true, css, wait }
+import test_tabs { BoundingBox, BrowserTab, becomes_true, css, open_blank_tab, wait }
 import ../helpers { digits, drawn, hand_in, photographed, start_case, start_sketching }
 import ../rules/party { Party }
 
@@ -25,6 +25,75 @@ test "with reduced motion, the thief of a two-second look is on show for two sec
   expect tab.count(css(".thief")) == 1
   wait(200ms)
   expect tab.count(css(".thief")) == 0
+}
+
+// What the witness can see in one frame. `thief` is where the face is, if it's there at all.
+data Still { thief: BoundingBox?, caption: Text, timer_percent: F64 }
+
+// Counting frames of this length times the look to within a tenth of a second.
+const frame_time = 100ms
+
+// Watches every frame until the door has gone.
+fn film(tab: BrowserTab) -> List<Still> {
+  tab.set_frame_rate(1000 / frame_time.ms())
+  var stills = List<Still>()
+  while tab.count(css(".glimpse")) == 1 {
+    head = css(".thief .head")
+    width = tab.attribute(css(".timer > div"), "style") else panic("the timer has a width")
+    stills.push(Still {
+      thief: if tab.count(head) == 1 { tab.bounding_box(head) } else { none },
+      caption: tab.texts(css("h1"))[0],
+      timer_percent: width.replace("width: ", "").cut('%').0.to_float() else panic("it's a number"),
+    })
+
+    wait(frame_time)
+  }
+
+  stills
+}
+
+test "the thief stands for the promised time, with the caption and the timer in step" {
+  set_time_limit(120s)
+  (level, look) = each(("rookie", 6s), ("sleuth", 4s), ("legend", 2s))
+  is_reduced = each(true, false)
+  tab = open_blank_tab()
+  tab.set_reduced_motion(is_reduced)
+  tab.visit("/?case=7&level={level}")
+  expect tab.texts(css("[aria-pressed=true] small"))[0] == "{look.ms() / 1000}-second look"
+  tab.click("Watch the door")
+  stills = film(tab)
+
+  spot = stills[3s.ms() / frame_time.ms()].thief else panic("the thief is there by now")
+  first = stills.find_where(still => still.thief == spot) else panic("it's among them")
+  standing = stills.count(still => still.thief == spot)
+  expect frame_time * standing == look
+
+  // The ordinary look has a dash in and a dash out, which take 1.1 seconds together.
+  dashing = stills.count(still => still.thief is some(box) and box != spot)
+  expect dashing == if is_reduced { 0 } else { 11 }
+
+  for i, still in stills {
+    expect (still.thief == spot) == (first <= i < first + standing)
+    expect still.caption
+      == if i >= first + standing {
+        "Gone!"
+      } else if still.thief is none {
+        "Shh… footsteps. Watch the door!"
+      } else {
+        "There! Remember that face."
+      }
+
+    share_left = (F64(first + standing - i) / F64(standing)).clamp(0.0, 1.0)
+    expect (still.timer_percent - 100.0 * share_left).abs() <= 100.0 / F64(standing) + 0.01
+  }
+}
+
+test "motion that's reduced during the footsteps counts for that look" {
+  set_time_limit(120s)
+  tab = start_case(7, "legend")
+  wait(1s)
+  tab.set_reduced_motion(true)
+  expect frame_time * film(tab).count(still => still.thief is not none) == 2s
 }
 
 test "the face at the door is the thief's, with frosting on it" {
