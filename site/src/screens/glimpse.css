@@ -17,7 +17,3 @@ h1 { font-size: clamp(1.1rem, 3vw, 1.7rem); text-align: center; }
   .scene { height: clamp(16rem, 100dvh - 12rem, 130vw); }
   .scene > :global(svg) { scale: 1.15; }
 }
-
-@media (prefers-reduced-motion: reduce) {
-  .thief { transform: none; }
-}

@@ -37,6 +37,13 @@ fn pose(beat: Beat, progress: F64) -> Text {
   "translate({side * 300.0} {side.abs() * 90.0}) rotate({side.abs() * 22.0})"
 }
 
+// With reduced motion the dashes aren't shown, so the doorway is empty while they'd be going on.
+table without_dashes(beat: Beat) -> Beat {
+  :footsteps or :arriving => :footsteps
+  :frozen                 => :frozen
+  :fleeing or :gone       => :gone
+}
+
 table caption(beat: Beat) -> Str {
   :footsteps           => "Shh… footsteps. Watch the door!"
   :arriving or :frozen => "There! Remember that face."
@@ -45,8 +52,9 @@ table caption(beat: Beat) -> Str {
 
 pub view Glimpse(sighting: Sighting) {
   var elapsed = 0.0
+  var is_motion_reduced = false
   live moment = beat_at(@elapsed, sighting.look)
-  live beat = @moment.0
+  live beat = if @is_motion_reduced { without_dashes(@moment.0) } else { @moment.0 }
   live time_left = match @beat {
     :footsteps | :arriving => 1.0
     :frozen => 1.0 - @moment.1
@@ -56,8 +64,9 @@ pub view Glimpse(sighting: Sighting) {
   // A hidden tab gets no frames, so counting by frames makes the thief wait for the witness.
   task watch {
     var last_frame = await Window.next_frame()
-    while @beat != :gone {
+    while @moment.0 != :gone {
       now = await Window.next_frame()
+      @is_motion_reduced = Window.matches_media("(prefers-reduced-motion: reduce)")
       @elapsed += min(now - last_frame, 250.0)
       last_frame = now
     }
