@@ -1,5 +1,5 @@
-import test_tabs { css, open_tab }
-import ../helpers { drawn, ending_for, hand_in, start_sketching }
+import test_tabs { BrowserTab, css, open_blank_tab, open_tab, wait }
+import ../helpers { draw, drawn, ending_for, hand_in, start_sketching }
 
 with test_tabs
 
@@ -68,5 +68,47 @@ test "a casebook from an earlier visit shows the same thieves" {
     == ["Legend · 0 steps off", "Sleuth · 18 steps off", "Rookie · 1 step off"]
   for i, thief in ["3506411052", "5450415306", "2001653121"] {
     expect drawn(tab, ".gallery li:nth-child({i + 1}) svg:last-child") == thief
+  }
+}
+
+const hidden = "Hidden until this case is played"
+
+fn cards(tab: BrowserTab) -> List<Text> { tab.texts(css(".gallery li > :is(strong, p)")) }
+
+fn finish_case(tab: BrowserTab, levels: Str) {
+  tab.click("Watch the door")
+  wait(10s)
+  draw(tab, levels)
+  hand_in(tab)
+  tab.click("Skip to the answer")
+  tab.click("Back to the kitchen")
+}
+
+test "a friend's link hides its own case in the casebook, until that's been played" {
+  set_time_limit(120s)
+  tab = open_blank_tab()
+  tab.set_frame_rate(10)
+  for level in ["rookie", "legend"] {
+    tab.visit("/?case=7&level={level}")
+    finish_case(tab, "3333333333")
+  }
+
+  legend = "Effie got away"
+  tab.visit("/?case=7&level=rookie")
+  expect tab.texts(css(".gallery h2 small")) == ["0 caught in 2 cases"]
+  expect cards(tab) == [legend, hidden]
+  tab.click(css("strong", text: "Sleuth"))
+  expect cards(tab) == [legend, hidden]
+
+  tab.click(css("strong", text: "Rookie"))
+  finish_case(tab, "2001653121")
+  expect tab.texts(css(".gallery h2 small")) == ["1 caught in 3 cases"]
+  expect cards(tab) == ["Dev was caught", legend, "Dev got away"]
+
+  tab.visit("/?case=7&level=rookie")
+  expect cards(tab) == [hidden, legend, hidden]
+  for address in ["/?case=8&level=rookie", "/"] {
+    tab.visit(address)
+    expect cards(tab) == ["Dev was caught", legend, "Dev got away"]
   }
 }
