@@ -1,5 +1,9 @@
+import json
 import test_tabs { BrowserTab, css, open_blank_tab, open_tab, wait }
-import ../helpers { draw, drawn, ending_for, hand_in, start_sketching }
+import ../helpers { digits, draw, drawn, ending_for, hand_in, start_sketching }
+import ../rules/casebook { Casebook, Entry }
+import ../rules/face { plain_face }
+import ../rules/party { Difficulty, Party }
 
 with test_tabs
 
@@ -111,4 +115,81 @@ test "a friend's link hides its own case in the casebook, until that's been play
     tab.visit(address)
     expect cards(tab) == ["Dev was caught", legend, "Dev got away"]
   }
+}
+
+// There are few enough of these that a link and a card often match, in one half or in both.
+type Number = Int where 7 <= it <= 8
+data Played { number: Number, difficulty: Difficulty, was_caught: Bool }
+type Shelf = List<Played> where 1 <= it.size <= 6
+
+fn saved_text(shelf: [Played]) -> Text {
+  recent = shelf.map(played => Entry {
+    number: played.number,
+    difficulty: played.difficulty,
+    portrait: if played.was_caught {
+      Party(played.number, played.difficulty).thief_face()
+    } else {
+      plain_face
+    },
+  })
+
+  json.encode(Casebook { played: 9, caught: 4, recent })
+}
+
+// Nothing is drawn or labeled on the first screen but the kitchen, Dot and the cards that show.
+fn expect_cards(tab: BrowserTab, shelf: [Played], is_secret: fn(Played) -> Bool) {
+  expect tab.texts(css(".gallery h2 small")) == ["4 caught in 9 cases"]
+  expect tab.count(css(".figure")) == 1 + 2 * shelf.count(played => not is_secret(played))
+  expect tab.count(css(".gallery li")) == shelf.size
+  for i, played in shelf {
+    card = ".gallery li:nth-child({i + 1})"
+    party = Party(played.number, played.difficulty)
+    if is_secret(played) {
+      expect tab.texts(css(card)) == [hidden]
+      expect tab.count(css("{card} *")) == 1
+      expect tab.count(css(":is({card}, {card} *):is(.caught, [aria-label], [style])")) == 0
+    } else {
+      fate = if played.was_caught { "was caught" } else { "got away" }
+      expect tab.texts(css("{card} strong")) == ["{party.name(party.thief)} {fate}"]
+      expect drawn(tab, "{card} svg:last-child") == digits(party.thief_face())
+    }
+  }
+}
+
+fn start_and_give_up(tab: BrowserTab) {
+  tab.click("Watch the door")
+  wait(10s)
+  for button in ["Give up", "Let them go"] { tab.click(button) }
+}
+
+test "whatever is in the casebook and whatever is pressed, just the link's case is kept secret" (
+  shelf: Shelf,
+  number: Number,
+  difficulty: Difficulty,
+) {
+  set_time_limit(120s)
+  tab = open_tab("/?case={number}&level={difficulty.name}")
+  tab.set_frame_rate(4)
+
+  // The cases arrive from another tab, and are then there from the start.
+  tab.store(:local, "casebook", saved_text(shelf))
+  expect_cards(tab, shelf, it => it.number == number and it.difficulty == difficulty)
+  tab.reload()
+  for choice in Difficulty.all {
+    tab.click(css("strong", text: choice.label))
+    if choice != difficulty { start_and_give_up(tab) }
+    expect_cards(tab, shelf, it => it.number == number and it.difficulty == difficulty)
+  }
+
+  tab.click(css("strong", text: difficulty.label))
+  start_and_give_up(tab)
+  expect_cards(tab, shelf, _ => false)
+  expect tab.stored(:local, "casebook") == saved_text(shelf)
+}
+
+test "a damaged link hides nothing" {
+  shelf = [Played { number: 7, difficulty: :rookie, was_caught: true }]
+  tab = open_tab(each("/?case=7", "/?level=rookie", "/?case=7&level=rookie."))
+  tab.store(:local, "casebook", saved_text(shelf))
+  expect_cards(tab, shelf, _ => false)
 }
