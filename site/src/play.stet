@@ -1,7 +1,7 @@
 // The case that's being played. The screens read it from here, and ask here for every change.
 import router
 import storage
-import ./rules/casebook { Casebook }
+import ./rules/casebook { Casebook, Link }
 import ./rules/face { Feature, Level }
 import ./rules/game { Action, Game }
 import ./rules/party { CaseNumber, Difficulty, Party, last_case }
@@ -34,15 +34,18 @@ pub live has_save_failed = @saved.has_failed
 
 live has_done_rounds = @current?.book.has_done_rounds() else false
 
-// The case that a friend's link asks for, until it's been started. The same number is a different
-// party at another difficulty, so the invitation stands only at the link's own.
-var linked_case = case_in_address()
-var linked_difficulty = difficulty_in_address()
-pub live invitation = if @linked_difficulty == @difficulty { @linked_case } else { none }
+// The case that a friend's link asks for, until it's been started. The invitation stands only at
+// the link's own difficulty, but its cards stay hidden at all of them.
+var link = link_in_address()
+pub live invitation = if @link?.difficulty == @difficulty { @link?.number } else { none }
+pub live cards = @saved.value.cards(@link)
 
 fn difficulty_in_address() -> Difficulty? { Difficulty.from_name(try router.query("level")) }
 
-fn case_in_address() -> CaseNumber? { CaseNumber.of(try (try router.query("case")).to_int()) }
+fn link_in_address() -> Link? {
+  number = try CaseNumber.of(try (try router.query("case")).to_int())
+  Link { number, difficulty: try difficulty_in_address() }
+}
 
 pub fn choose_difficulty(choice: Difficulty) { @difficulty = choice }
 
@@ -60,7 +63,7 @@ pub fn start_case() {
 
   // Otherwise a reload would offer a second look at the same thief.
   if @invitation is not none {
-    @linked_case = none
+    @link = none
     router.replace("?")
   }
 }

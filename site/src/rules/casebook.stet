@@ -37,3 +37,26 @@ pub fn Casebook.file(edit self, game: Game) {
 
   @recent.truncate(entries_kept)
 }
+
+// What a friend's link asks for. The same number is a different party at another difficulty.
+pub data Link { number: CaseNumber, difficulty: Difficulty }
+
+// What may be shown of each recent case, while a link's own is still to be played.
+pub fn Casebook.cards(self, link: Link?) -> List<Entry?> {
+  // No card has the linked case's party, and so none gives its thief away.
+  claim every card in result {
+    if card is some(entry) and link is some(unplayed) {
+      entry.number != unplayed.number or entry.difficulty != unplayed.difficulty
+    }
+  }
+
+  // Every case keeps its place, and only the linked one is hidden.
+  claim result.size == @recent.size
+  claim every i, entry in @recent {
+    result[i] == some(entry) or (result[i] is none and link == some(entry.link()))
+  }
+
+  @recent.map(entry => if link == some(entry.link()) { none } else { some(entry) })
+}
+
+fn Entry.link(self) -> Link { Link { number: @number, difficulty: @difficulty } }

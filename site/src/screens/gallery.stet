@@ -1,18 +1,24 @@
 // The latest portraits, each beside the thief that it was meant to be.
 import ../art/cartoon { Photo, Sketch }
-import ../rules/casebook { Casebook, Entry }
+import ../rules/casebook { Entry }
 import ../rules/face { steps_between }
 import ../rules/game { outcome_of }
 import ../rules/party { Party }
 
-pub view Gallery(book: Casebook) {
+pub view Gallery(played: Size, caught: Size, cards: [Entry?]) {
   <section class="gallery">
     <h2>
       "Your casebook "
-      <small>"{book.caught} caught in {book.played.with_noun("case", "cases")}"</small>
+      <small>"{caught} caught in {played.with_noun("case", "cases")}"</small>
     </h2>
     <ol>
-      for i, entry in book.recent key i { <Card entry={entry}/> }
+      for i, card in cards key i {
+        if card is some(entry) {
+          <Card entry={entry}/>
+        } else {
+          <li class="panel secret"><p>"Hidden until this case is played"</p></li>
+        }
+      }
     </ol>
   </section>
 }

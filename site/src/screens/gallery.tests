@@ -1,7 +1,7 @@
 import json
 import test_tabs { BrowserTab, css, open_blank_tab, open_tab, wait }
 import ../helpers { digits, draw, drawn, ending_for, hand_in, start_sketching }
-import ../rules/casebook { Casebook, Entry }
+import ../rules/casebook { Casebook }
 import ../rules/face { plain_face }
 import ../rules/party { Difficulty, Party }
 

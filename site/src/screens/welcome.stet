@@ -25,7 +25,9 @@ pub view Welcome() {
       </Kitchen>
     </div>
   </div>
-  if play.past_cases.played > 0 { <Gallery book={play.past_cases}/> }
+  if play.past_cases.played > 0 {
+    <Gallery played={play.past_cases.played} caught={play.past_cases.caught} cards={play.cards}/>
+  }
 }
 
 table crowd(difficulty: Difficulty) -> Str {
