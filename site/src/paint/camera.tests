@@ -20,6 +20,8 @@ pub fn Color.distance(self, other: Color) -> Int {
   max((@r - other.r).abs(), max((@g - other.g).abs(), (@b - other.b).abs()))
 }
 
+pub fn Color.is_plainly_not(self, other: Color) -> Bool { @distance(other) >= 32 }
+
 pub fn Color.brightness(self) -> Int { (30 * @r + 59 * @g + 11 * @b) / 100 }
 
 // A sketch's frame is this many of the artist's units on a side, and has its top this far above the
@@ -35,14 +37,11 @@ pub fn Picture.at(self, x: Int, y: Int) -> Color {
   @colors[row * @size + column]
 }
 
-// Colors that are closer than this don't count as a change.
-const plain_difference = 32
-
 // How much of the picture is plainly another color in `other`.
 pub fn Picture.percent_changed(self, other: Picture) -> F64 {
   var changed = 0
   for i, mine in @colors {
-    if mine.distance(other.colors[i]) >= plain_difference { changed += 1 }
+    if mine.is_plainly_not(other.colors[i]) { changed += 1 }
   }
 
   100.0 * F64(changed) / F64(@colors.size)
@@ -50,13 +49,21 @@ pub fn Picture.percent_changed(self, other: Picture) -> F64 {
 
 // Every figure's shirt is 124 by 174 units, with its middle 165 below the frame's. So its box gives
 // the figure's place and size, and how far a poster leans.
-fn frame_around(shirt: BoundingBox, pixel_ratio: F64) -> Square {
+fn frame_around(shirt: BoundingBox, svg: BoundingBox, pixel_ratio: F64) -> Square {
   (width, height) = (shirt.width, shirt.height)
   tilt = ((174.0 * width - 124.0 * height) / (174.0 * height - 124.0 * width)).atan()
   unit = width / (124.0 * tilt.cos() + 174.0 * tilt.sin())
+
+  // An upright <svg> is painted from the nearest CSS pixel, which matters in a small face.
+  (nudge_x, nudge_y) = if tilt.abs() < 0.001 {
+    (svg.x.round() - svg.x, svg.y.round() - svg.y)
+  } else {
+    (0.0, 0.0)
+  }
+
   Square {
-    x: (shirt.x + width / 2.0 - 165.0 * unit * tilt.sin()) * pixel_ratio,
-    y: (shirt.y + height / 2.0 - 165.0 * unit * tilt.cos()) * pixel_ratio,
+    x: (shirt.x + width / 2.0 - 165.0 * unit * tilt.sin() + nudge_x) * pixel_ratio,
+    y: (shirt.y + height / 2.0 - 165.0 * unit * tilt.cos() + nudge_y) * pixel_ratio,
     side: F64(frame_side) * unit * pixel_ratio,
     tilt,
   }
@@ -70,9 +77,11 @@ pub fn Camera.new(tab: BrowserTab, width: Int, height: Int, pixel_ratio: F64 = 1
   Camera { tab, pixel_ratio }
 }
 
-// Where each face inside `selector` is.
+// Where the face is in each <svg> that `selector` matches.
 pub fn Camera.frames(self, selector: Str) -> List<Square> {
-  @tab.bounding_boxes(css("{selector} .shirt")).map(shirt => frame_around(shirt, @pixel_ratio))
+  svgs = @tab.bounding_boxes(css(selector))
+  shirts = @tab.bounding_boxes(css("{selector} .shirt"))
+  List.filled_by(svgs.size, i => frame_around(shirts[i], svgs[i], @pixel_ratio))
 }
 
 pub fn Camera.shoot(self, frames: [Square], size: Int = frame_side) -> List<Picture> {
@@ -86,7 +95,7 @@ pub fn Camera.shoot(self, frames: [Square], size: Int = frame_side) -> List<Pict
   })
 }
 
-// Takes a picture of the one face inside `selector`.
+// Takes a picture of the face in the one <svg> that `selector` matches.
 pub fn Camera.picture(self, selector: Str) -> Picture {
   [only] = @shoot(@frames(selector)) else panic("{selector} has more than one face")
   only

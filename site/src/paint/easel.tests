@@ -13,7 +13,7 @@ fn along(feature: Feature) -> List<Picture> {
   camera = Camera(tab, 900, 640, pixel_ratio: 2.0)
   List.filled_by(7, level => {
     slide(tab, feature.label, level)
-    camera.picture(".easel")
+    camera.picture(".easel .face")
   })
 }
 

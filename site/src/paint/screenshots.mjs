@@ -5,9 +5,13 @@ import { createInterface } from "node:readline"
 import { inflateSync } from "node:zlib"
 
 function paeth(left, up, corner) {
-  const [toLeft, toUp, toCorner] = [up - corner, left - corner, left + up - 2 * corner].map(Math.abs)
+  const toLeft = Math.abs(up - corner)
+  const toUp = Math.abs(left - corner)
+  const toCorner = Math.abs(left + up - 2 * corner)
   return toLeft <= toUp && toLeft <= toCorner ? left : toUp <= toCorner ? up : corner
 }
+
+const filters = [() => 0, left => left, (_, up) => up, (left, up) => (left + up) >> 1, paeth]
 
 // Chromium writes just one kind of PNG: 8-bit red, green and blue, not interlaced.
 function decode(png) {
@@ -24,13 +28,12 @@ function decode(png) {
   const stride = 3 * width
   const pixels = Buffer.alloc(stride * height)
   for (let y = 0; y < height; y++) {
-    const filter = rows[y * (stride + 1)]
+    const guess = filters[rows[y * (stride + 1)]]
     for (let x = 0, at = y * stride; x < stride; x++, at++) {
       const left = x < 3 ? 0 : pixels[at - 3]
       const up = y === 0 ? 0 : pixels[at - stride]
       const corner = x < 3 || y === 0 ? 0 : pixels[at - stride - 3]
-      const guess = filter === 4 ? paeth(left, up, corner) : [0, left, up, (left + up) >> 1][filter]
-      pixels[at] = rows[at + y + 1] + guess
+      pixels[at] = rows[at + y + 1] + guess(left, up, corner)
     }
   }
 
