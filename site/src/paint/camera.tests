@@ -14,15 +14,19 @@ pub port Screenshots {
 
 pub data Color { r: Int, g: Int, b: Int }
 
-pub fn color(hex: Int) -> Color { Color { r: hex >> 16, g: (hex >> 8) & 255, b: hex & 255 } }
+fn color(hex: Int) -> Color { Color { r: hex >> 16, g: (hex >> 8) & 255, b: hex & 255 } }
 
-pub fn Color.distance(self, other: Color) -> Int {
+fn Color.distance(self, other: Color) -> Int {
   max((@r - other.r).abs(), max((@g - other.g).abs(), (@b - other.b).abs()))
 }
+
+pub fn Color.is_about(self, hex: Int) -> Bool { @distance(color(hex)) <= 12 }
 
 pub fn Color.is_plainly_not(self, other: Color) -> Bool { @distance(other) >= 32 }
 
 pub fn Color.brightness(self) -> Int { (30 * @r + 59 * @g + 11 * @b) / 100 }
+
+pub const hair_colors = [0xfdf0bd, 0xf7cf55, 0xeb9a33, 0xcd5f28, 0x96482a, 0x613a2b, 0x322b3b]
 
 // A sketch's frame is this many of the artist's units on a side, and has its top this far above the
 // eyes. A guest is cut to the same frame, so any two pictures line up.

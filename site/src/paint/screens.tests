@@ -3,17 +3,14 @@ import test_tabs { open_blank_tab, wait }
 import ../helpers { digits, draw, drawn, hand_in, start_case }
 import ../rules/face { Face, Feature, Level }
 import ../rules/party { Party }
-import ./camera { Camera, Color, Picture, Screenshots, color }
+import ./camera { Camera, Color, Picture, Screenshots, hair_colors }
 import ./sheets { face_of, sketches }
 
 with test_tabs, Screenshots = process("screenshots.mjs")
 
 // Features are drawn in ink, the hair's colors, and those of lips and freckles. Skin isn't among
 // them, so a guest has the same marks as a sketch.
-const crayons = [
-  0x3a2a3c, 0xfdf0bd, 0xf7cf55, 0xeb9a33, 0xcd5f28, 0x96482a, 0x613a2b, 0x322b3b, 0xa8324f,
-  0x6d3115,
-]
+const crayons: List<Int> = hair_colors[..] + [0x3a2a3c, 0xa8324f, 0x6d3115]
 
 // The crayon marks in a face's sketch that aren't there once `feature` has moved by a step.
 data Telltale { feature: Feature, marks: List<(Int, Color)> }
@@ -30,7 +27,7 @@ fn telltales(levels: Str) -> List<Telltale> {
   pictures = sketches([face] + steps.map(((feature, level)) => face.adjusted(feature, level)))
   var marks = List<(Int, Color)>()
   for at, mark in pictures[0].colors {
-    if crayons.any(crayon => mark.distance(color(crayon)) <= 12) { marks.push((at, mark)) }
+    if crayons.any(crayon => mark.is_about(crayon)) { marks.push((at, mark)) }
   }
 
   List.filled_by(steps.size, i => Telltale {

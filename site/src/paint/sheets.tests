@@ -3,6 +3,7 @@ import json
 import test_tabs { css, open_tab }
 import ../rules/casebook { Casebook, Entry }
 import ../rules/face { Face, Feature, Level, plain_face }
+import ../rules/party { CaseNumber }
 import ./camera { Camera, Picture }
 
 pub fn face_of(digits: Str) -> Face {
@@ -13,7 +14,7 @@ pub fn face_of(digits: Str) -> Face {
 
 // At this width the cards are six to a row, and each face is a whole number of CSS pixels wide, so
 // they're all painted alike. That's 75, which is smaller than an offer on the smallest phone.
-fn open_sheet(entries: List<Entry>, pixel_ratio: F64) -> Camera {
+pub fn open_sheet(entries: List<Entry>, pixel_ratio: F64) -> Camera {
   tab = open_tab("/", browser: "sheets")
   camera = Camera(tab, 1137, 60 + 170 * entries.size.ceil_div(6), pixel_ratio: pixel_ratio)
   tab.store(:local, "casebook", json.encode(Casebook { played: 1, recent: entries }))
@@ -21,10 +22,26 @@ fn open_sheet(entries: List<Entry>, pixel_ratio: F64) -> Camera {
   camera
 }
 
-// These are fine enough to show a single freckle.
-pub fn sketches(faces: [Face]) -> List<Picture> {
-  sheet = open_sheet(faces.map(portrait => Entry { number: 1, difficulty: :rookie, portrait }), 5.0)
-  pictures = sheet.shoot(sheet.frames(".faces > :first-child"))
+fn shoot_sheet(entries: List<Entry>, side: Str, pixel_ratio: Int, size: Int) -> List<Picture> {
+  sheet = open_sheet(entries, F64(pixel_ratio))
+  pictures = sheet.shoot(sheet.frames(".faces > {side}"), size: size)
   sheet.tab.close()
   pictures
+}
+
+// The default is fine enough to show a single freckle.
+pub fn sketches(faces: [Face], pixel_ratio: Int = 5, size: Int = 224) -> List<Picture> {
+  entries = faces.map(portrait => Entry { number: 1, difficulty: :rookie, portrait })
+  shoot_sheet(entries, ":first-child", pixel_ratio, size)
+}
+
+// The thieves of these Rookie cases, in their hats and frosting.
+pub fn thieves(numbers: [CaseNumber], pixel_ratio: Int, size: Int) -> List<Picture> {
+  entries = numbers.map(number => Entry { number, difficulty: :rookie, portrait: plain_face })
+  shoot_sheet(entries, ":last-child", pixel_ratio, size)
+}
+
+// A face at each level of one feature.
+pub fn scale_of(face: Face, feature: Feature) -> List<Face> {
+  List.filled_by(7, level => face.adjusted(feature, Level(level)))
 }
