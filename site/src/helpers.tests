@@ -41,7 +41,7 @@ pub fn drawn(tab: BrowserTab, selector: Str) -> Text {
   freckles = numbers_in(tab, "{figure} .right .freckles", "d").size / 3
 
   [
-    level_at(hair_end, [-14.0, 12.0, 40.0, 58.0, 76.0, 94.0, 116.0]),
+    level_at(hair_end, [-28.0, 16.0, 54.0, 68.0, 85.0, 101.0, 118.0]),
     paint_at(tab, figure, "hair", fair_to_dark),
     level_at(strand_bend, [0.0, 2.2, 4.3, 6.5, 8.7, 10.8, 13.0]),
     level_at(head_width, [47.0, 51.5, 56.0, 60.5, 65.0, 69.5, 74.0]),

@@ -14,12 +14,22 @@ pub data Build {
   nose_radius: F64,
   mouth_width: F64,
   ear_radius: F64,
-  hair_drop: F64,
+  cut: Cut,
   curl: F64,
 }
 
-// Hair that ends behind the ears would all look alike, so the short lengths are further apart.
-const hair_drops = [6.0, 32.0, 60.0, 78.0, 96.0, 114.0, 136.0]
+// Hair is round down to `temple`, and then flares out to its `end`. `volume` is how far it stands
+// out from the head. Large ears hide the heights from -15 to 31, so the short cuts also differ in
+// volume. Shoulders hide the longest ends, so those also differ in flare.
+pub table Cut | temple: F64 | end: F64 | volume: F64 | flare: F64 {
+  cropped     | -36.0       | -28.0    | 4.0         | 1.0
+  short       | -20.0       | 16.0     | 12.0        | 4.0
+  below_ears  | -20.0       | 54.0     | 17.0        | 10.0
+  to_jaw      | -20.0       | 68.0     | 17.5        | 12.0
+  to_chin     | -20.0       | 85.0     | 18.0        | 13.0
+  shoulders   | -20.0       | 101.0    | 18.5        | 17.0
+  long        | -20.0       | 118.0    | 19.0        | 24.0
+}
 
 pub fn Build.new(face: Face) -> Build {
   Build {
@@ -32,7 +42,7 @@ pub fn Build.new(face: Face) -> Build {
     nose_radius: scale(face, :nose, 3.5, 16.0),
     mouth_width: scale(face, :mouth, 7.0, 32.0),
     ear_radius: scale(face, :ears, 7.0, 23.0),
-    hair_drop: hair_drops[face.level(:hair_length)],
+    cut: Cut.all[face.level(:hair_length)],
     curl: scale(face, :curls, 0.0, 1.0),
   }
 }
@@ -47,19 +57,28 @@ pub fn Build.head(self) -> Text {
     + " C {side} 48 {jaw} {@chin} 0 {@chin} S {-side} 48 {-side} 0 Z"
 }
 
+// How far the hair stands out from the head, not counting the bulge of each curl.
+pub fn Build.volume(self) -> F64 { @cut.volume + 3.0 * @curl }
+
+// The head is narrower where a cropped cut meets it.
+fn Build.temple_width(self) -> F64 { @head_width * (1.0 + (@cut.temple + 20.0) / 160.0) }
+
 // The hair behind the head is round on top, and flares out to where it's cut.
 pub fn Build.hair(self) -> Text {
-  volume = 4.0 + @hair_drop / 20.0 + 9.0 * @curl
-  temple = -20.0
+  (temple, drop) = (@cut.temple, @cut.end - @cut.temple)
+  (side, top) = (@temple_width() + @volume(), @crown - @volume())
+
+  // A round face leaves less of the frame for the hair to flare into.
+  room = (87.0 - @head_width) / 40.0
   line = List.filled_by(361, i => {
     angle = pi / 2.0 + 2.0 * pi * F64(i) / 360.0
     (across, down) = (angle.cos(), angle.sin())
     if down <= 0.0 {
-      Point { x: across * (@head_width + volume), y: temple + down * (temple - @crown + volume) }
+      Point { x: across * side, y: temple + down * (temple - top) }
     } else {
-      flare = down * min(@hair_drop / 8.0, 10.0)
-      x = squared_off(across) * (@head_width + volume + flare)
-      Point { x, y: temple + down * @hair_drop }
+      flare = down * @cut.flare * room
+      x = squared_off(across) * (side + flare)
+      Point { x, y: temple + down * drop }
     }
   })
 
@@ -76,9 +95,10 @@ fn Build.curl_size(self) -> F64 {
 
 // The edge of the fringe, from the right temple to the left.
 pub fn Build.hairline(self) -> Text {
+  (side, end) = (@temple_width(), @cut.temple + 4.0)
   line = List.filled_by(81, i => {
     angle = pi * F64(i) / 80.0
-    Point { x: angle.cos() * @head_width, y: -16.0 - angle.sin().abs().pow(0.55) * 33.0 }
+    Point { x: angle.cos() * side, y: end - angle.sin().abs().pow(0.55) * (end + 49.0) }
   })
 
   scalloped(spaced(line, @curl_size() * 0.8), @curl * 0.8)
@@ -86,8 +106,8 @@ pub fn Build.hairline(self) -> Text {
 
 // The fringe's top is hidden against the hair behind it.
 pub fn Build.fringe(self) -> Text {
-  (side, top) = (@head_width + 2.0, @crown - 2.5)
-  "{@hairline()} H {-side} C {-side} -52 {-side * 0.55} {top} 0 {top} S {side} -52 {side} -16 Z"
+  (side, top, end) = (@temple_width() + 2.0, @crown - 2.5, @cut.temple + 4.0)
+  "{@hairline()} H {-side} C {-side} -52 {-side * 0.55} {top} 0 {top} S {side} -52 {side} {end} Z"
 }
 
 // Strands are marks inside the hair, which bend further round as it gets curlier.
@@ -103,7 +123,7 @@ pub fn Build.top_strands(self) -> Text {
 pub fn Build.side_strands(self) -> Text {
   var path = ""
   for y in [44.0, 72.0] {
-    if y + 36.0 > @hair_drop { break }
+    if y + 26.0 > @cut.end { break }
     for side in [-1.0, 1.0] {
       path.add(@strand(side * (@head_width - y / 4.0 + 18.0), y, 0.0))
     }

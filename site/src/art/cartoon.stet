@@ -153,7 +153,7 @@ view Loot() {
 }
 
 view Hat(build: Build, color: Literal) {
-  <g class="hat" transform="rotate(20) translate(0 {build.crown - 7.0 - build.curl * 8.0})">
+  <g class="hat" transform="rotate(20) translate(0 {build.crown - build.volume()})">
     <path fill={color} d="M -17 0 L 0 -33 L 17 0 Q 0 8 -17 0 Z"/>
     <path class="stripes" d="M -9 -7 l 17 -4 M -4 -18 l 7 -2"/>
     <circle class="eye" cy="-34" r="4.5"/>
