@@ -11,15 +11,15 @@ only witness. Can Detective Dot pick the thief out of the party from your portra
    came, and whether your fiddling made the portrait better or worse.
 
 "Challenge a friend" copies a link to the same case, and a damaged link gives an ordinary game. Your
-last six portraits and your tally are kept in the browser. A case that's under way isn't, so the
-browser asks before you leave a sketch.
+last six portraits and your tally are kept in the browser.
 
 It's written in Stet, whose pages are experimental. It has only been tried in Chromium.
 
-    stet run --watch    # serves it at http://127.0.0.1:8080, and needs Node 22.15 or later
-    stet test           # runs the tests, a few of them in Chromium
-    stet prove          # proves the claims
-    stet release        # writes the site to site/dist
+    stet run --watch     # serves it at http://127.0.0.1:8080, and needs Node 22.15 or later
+    stet test            # runs the tests, a few of them in Chromium
+    stet test --scripts  # also runs the paint tests, which read screenshots
+    stet prove           # proves the claims
+    stet release         # writes the site to site/dist
 
 ## The rules, and what's proved
 
@@ -32,9 +32,11 @@ level, added up. Skin, shirts and hats aren't features, so they never count.
 | The variations never depend on the true face. | Two witnesses with the same seed who act alike get the same offers, and their desks are given the same things, whatever the party. The seed is drawn at random, once, after the party is made. A round about two features offers all the remaining levels of both, and changes nothing else. | The desks of two different cases show the same faces, words, classes and labels. The six offers all differ, every feature has its round, and later rounds make three small changes in each offer. |
 | Dot uses only the portrait, and declines on a near tie. | The same portrait and lineup give the same finding, whoever the thief is, and she always reaches one. She accuses a guest exactly when everyone else is at least 3 steps further off, with steps counted as above. The thief is "caught" exactly when she accuses them. | What she says, and who's marked in the lineup. |
 | Going back restores a portrait exactly. | No move changes or loses a draft, and turning to one makes its face the portrait. Going back straight after a pick, "Mine is closer" or an adjustment restores the portrait, its round and its six offers. | The buttons, keys and sliders make the right moves, in random sessions beside a plain list of drafts. A released slider always leaves a draft on show, and scrolling over one changes nothing. |
-| There's no touching up. | The end of the glimpse and handing in each move a case on by one stage, and nothing else moves it. The drafts can only change while sketching. | The look lasts as long as promised with no message over it, no guest is drawn while you sketch, and Dot gets the portrait that's on show. |
+| There's no touching up. | The end of the glimpse and handing in each move a case on by one stage, and nothing else moves it. The drafts can only change while sketching. | The look lasts as long as promised, with or without reduced motion, and the caption and the timer keep step. The thief is painted in the doorway with no message over them, no guest is drawn while you sketch, and Dot gets the portrait that's on show. |
 | Every case is fair. | A portrait within 3 steps of the thief gets them accused, and one within 6 never gets anyone else accused. The starting face gets nobody accused. | Inventing the guests comes to an end, and each is the thief about as often. Both are tried on all 29,997 cases. |
-| A face looks like its levels. | Nothing. | Each level of each feature is drawn at its own size or color, and each slider moves toward the word at its end. |
+| A face looks like its levels. | Nothing. | Each level of each feature is drawn at its own size or color, and each slider moves toward the word at its end. As painted, each step changes the plain face, its hair darkens and its freckles can be counted. Sample faces can be read on every screen. |
+| A step that Dot counts could have been seen. | Nothing. | Each step of hair length changes at least 3% of a small sketch and brings the hair further down, for all curls and face shapes, with three sizes of ears and three colors. 59 thieves, in hats and frosting, each match their own length best. No cut hides a step of the color, curls, eyes, eyebrows or ears, on four awkward faces. |
+| A friend's link doesn't give its thief away. | Given a link, the casebook's cards leave out just those with its number and difficulty, and all keep their places. | The link is read from the address, and holds until its own case is started. A hidden card has no face, name or result, and the tally and what's stored don't change. |
 | The ending adds up. | Each feature has one clue, weighed by its own steps, and they're in order of weight. The weights add up to the gap between the two guests described below. Fiddling is credited with just the adjustments that led to the portrait, and picking with the rest of the change. No draft is closer than the one called best. | The sentences, bars and chart show those figures. |
 | Old links and casebooks stay true. | Filing a case counts it once, counts a catch only if there was one, and keeps the newest six. | All 29,997 cases have the guests and the thief that they've always had. A casebook in the first version's form is read, and each finished case is filed once. |
 
@@ -50,20 +52,25 @@ page runs, and so is a saved casebook when it's read.
 
 **Page tests** read a face by measuring its parts in the SVG, and compare faces, figures, sentences and
 charts with answers that were worked out separately. They also follow the keyboard's focus round the
-screens. They don't see the colors that a style sheet paints, or whether one part of a face hides
-another.
+screens.
 
-## Open questions
-
-- Should a case that's under way outlast a reload? It doesn't, and a phone may close a tab without
-  asking. Saving it would need a rule for a reload during the look.
-- Should short hair be redrawn? With straight hair and large ears, the three shortest lengths look
-  almost alike, which can cost a witness two steps that they couldn't have seen.
-- Should a link to a case that's already in the casebook count again? It does, although the first
-  screen shows its thief. But two people who share a browser may both want a turn.
+**Paint tests** judge Chromium's screenshots, so they see what the style sheets do, and whether one
+part of a face hides another. A test can't read a screenshot by itself, so a small Node program does
+that, and they only run with `--scripts`. They count pixels, which is a stand-in for a person's eye,
+and they look only at faces and the doorway.
 
 ## Where the brief was silent
 
+- A case under way doesn't outlast a reload. It takes minutes and rests on a fresh memory, so the
+  browser's warning, which it gives while you sketch, is enough.
+- A case that's played again counts again, since two people may share a browser.
+- From opening a friend's link until its case is started, each card with that number and difficulty
+  says only "Hidden until this case is played", whichever difficulty is chosen. Playing another case
+  in between doesn't uncover it.
+- Every length of hair looks longer than the last, whatever the other features are. The shortest
+  stops above the ears, the next comes down to them, and the third shows below them.
+- With reduced motion the thief appears, stands for just the promised time, and vanishes. Otherwise
+  there's a dash in before that time, and a dash out after it.
 - A near tie ends the case. By then you've seen the lineup, so more sketching wouldn't be from memory.
 - "Fiddling" is the single-feature adjustments that led to the portrait you handed in. Those you went
   back on are charted, but not counted.
@@ -80,6 +87,7 @@ another.
 | play.stet, keys.stet | The case being played, of which a screen gets only its own part, and the shortcuts |
 | art/ | The cartoon faces, the kitchen and Dot |
 | screens/ | Each screen and panel, with its styles and its page tests |
+| paint/ | The paint tests, and the program that reads their screenshots |
 
 The page uses Stet's look, icons, tabs, dialogs and shortcuts. It leaves out extra/undo, which keeps
 one hidden line of history, where the game shows every draft and keeps its branches. It leaves out
