@@ -34,8 +34,8 @@ level, added up. Skin, shirts and hats aren't features, so they never count.
 | Going back restores a portrait exactly. | No move changes or loses a draft, and turning to one makes its face the portrait. Going back straight after a pick, "Mine is closer" or an adjustment restores the portrait, its round and its six offers. | The buttons, keys and sliders make the right moves, in random sessions beside a plain list of drafts. A released slider always leaves a draft on show, and scrolling over one changes nothing. |
 | There's no touching up. | The end of the glimpse and handing in each move a case on by one stage, and nothing else moves it. The drafts can only change while sketching. | The look lasts as long as promised, with or without reduced motion, and the caption and the timer keep step. The thief is painted in the doorway with no message over them, no guest is drawn while you sketch, and Dot gets the portrait that's on show. |
 | Every case is fair. | A portrait within 3 steps of the thief gets them accused, and one within 6 never gets anyone else accused. The starting face gets nobody accused. | Inventing the guests comes to an end, and each is the thief about as often. Both are tried on all 29,997 cases. |
-| A face looks like its levels. | Nothing. | Each level of each feature is drawn at its own size or color, and each slider moves toward the word at its end. As painted, each step changes the plain face, its hair darkens and its freckles can be counted. Sample faces can be read on every screen. |
-| A step that Dot counts could have been seen. | Nothing. | Each step of hair length changes at least 3% of a small sketch and brings the hair further down, for all curls and face shapes, with three sizes of ears and three colors. 59 thieves, in hats and frosting, each match their own length best. No cut hides a step of the color, curls, eyes, eyebrows or ears, on four awkward faces. |
+| A face looks like its levels. | Nothing. | Each level of each feature is drawn at its own size or color, and each slider moves toward the word at its end. As painted, each step changes the plain face, its hair darkens, its parts grow and its freckles can be counted. Sample faces can be read on every screen. |
+| A step that Dot counts could have been seen. | Nothing. | Each step of hair length changes at least 3% of a small sketch, for all curls and face shapes, with three sizes of ears and three colors. In one of those colors, it's also seen to come further down. 59 thieves, in hats and frosting, each match their own length best. No cut hides a step of the color, curls, eyes, eyebrows or ears, on four awkward faces. |
 | A friend's link doesn't give its thief away. | Given a link, the casebook's cards leave out just those with its number and difficulty, and all keep their places. | The link is read from the address, and holds until its own case is started. A hidden card has no face, name or result, and the tally and what's stored don't change. |
 | The ending adds up. | Each feature has one clue, weighed by its own steps, and they're in order of weight. The weights add up to the gap between the two guests described below. Fiddling is credited with just the adjustments that led to the portrait, and picking with the rest of the change. No draft is closer than the one called best. | The sentences, bars and chart show those figures. |
 | Old links and casebooks stay true. | Filing a case counts it once, counts a catch only if there was one, and keeps the newest six. | All 29,997 cases have the guests and the thief that they've always had. A casebook in the first version's form is read, and each finished case is filed once. |

@@ -1,15 +1,15 @@
 // Each slider is moved along its scale, and the portrait is judged by its pixels.
 import test_tabs
-import ../helpers { slide, start_sketching }
+import ../helpers { draw, slide, start_sketching }
 import ../rules/face { Feature }
 import ./camera { Camera, Picture, Screenshots }
 
 with test_tabs, Screenshots = process("screenshots.mjs")
 
-// Returns the plain face at each level of one feature.
-fn along(feature: Feature) -> List<Picture> {
+// Returns the portrait at each level of one feature, with the others as in `levels`.
+fn along(feature: Feature, levels: Str = "3333333333") -> List<Picture> {
   tab = start_sketching()
-  tab.click("Adjust features")
+  draw(tab, levels)
   camera = Camera(tab, 900, 640, pixel_ratio: 2.0)
   List.filled_by(7, level => {
     slide(tab, feature.label, level)
@@ -79,4 +79,15 @@ test "each step of each feature changes what's painted" {
   for level in 1..=6 {
     expect pictures[level].percent_changed(pictures[level - 1]) >= least_percent(feature)
   }
+}
+
+// A part that only shifted would change the picture too. The hair is cropped, to be out of the way.
+test "each step of a part's size takes more ink" {
+  set_time_limit(120s)
+  feature = each(Feature.eyes, Feature.eyebrows, Feature.nose, Feature.mouth, Feature.ears)
+  pictures = along(feature, levels: "0333333333")
+
+  // This is in pixels' worth of black.
+  inks = pictures.map(picture => picture.colors.sum(it => 255 - it.brightness()) / 255)
+  for level in 1..=6 { expect inks[level] >= inks[level - 1] + 15 }
 }
