@@ -21,6 +21,23 @@ It's written in Stet, whose pages are experimental. It has only been tried in Ch
     stet prove           # proves the claims
     stet release         # writes the site to site/dist
 
+## Blanks
+
+Nobody takes in ten features at a glance, and a guess misleads Dot. So each feature has a "Didn't see"
+switch, by its slider and in its round, which leaves it *blank*.
+
+- Switching it on or off makes one draft, in the same round. Off brings back the level that it had.
+  At most seven features can be blank.
+- A blank is drawn in dashed pencil, with nothing of its old level, and the poster lists it.
+- No offer changes a blank or fills it in. A round with one blank offers the other feature's six
+  remaining levels, and a round with two has no offers, just "Next round".
+- Dot counts steps only on the features that you drew, and still needs a lead of 3. So do "How well
+  you remembered" and the casebook. Blanks come last among the clues, as "not seen".
+- A portrait with blanks is never called perfect.
+- The chart has to compare drafts with different blanks, so in its panel a blank counts as level 3,
+  the middle one of 0 to 6. Each draft's verdict is still Dot's real one. Switches are neither picking
+  nor fiddling.
+
 ## The rules, and what's proved
 
 A face has ten features with seven levels each. The *steps* between two faces are the differences in
@@ -33,7 +50,7 @@ level, added up. Skin, shirts and hats aren't features, so they never count.
 | Dot uses only the portrait, and declines on a near tie. | The same portrait and lineup give the same finding, whoever the thief is, and she always reaches one. She accuses a guest exactly when everyone else is at least 3 steps further off, with steps counted as above. The thief is "caught" exactly when she accuses them. | What she says, and who's marked in the lineup. |
 | Going back restores a portrait exactly. | No move changes or loses a draft, and turning to one makes its face the portrait. Going back straight after a pick, "Mine is closer" or an adjustment restores the portrait, its round and its six offers. | The buttons, keys and sliders make the right moves, in random sessions beside a plain list of drafts. A released slider always leaves a draft on show, and scrolling over one changes nothing. |
 | There's no touching up. | The end of the glimpse and handing in each move a case on by one stage, and nothing else moves it. The drafts can only change while sketching. | The look lasts as long as promised, with or without reduced motion, and the caption and the timer keep step. The thief is painted in the doorway with no message over them, no guest is drawn while you sketch, and Dot gets the portrait that's on show. |
-| Every case is fair. | A portrait within 3 steps of the thief gets them accused, and one within 6 never gets anyone else accused. The starting face gets nobody accused. | Inventing the guests comes to an end, and each is the thief about as often. Both are tried on all 29,997 cases. |
+| Every case is fair. | A portrait without blanks that's within 3 steps of the thief gets them accused, and one within 6 never gets anyone else accused. The starting face gets nobody accused. | Inventing the guests comes to an end, and each is the thief about as often. Both are tried on all 29,997 cases. |
 | A face looks like its levels. | Nothing. | Each level of each feature is drawn at its own size or color, and each slider moves toward the word at its end. As painted, each step changes the plain face, its hair darkens, its parts grow and its freckles can be counted. Sample faces can be read on every screen. |
 | A step that Dot counts could have been seen. | Nothing. | Each step of hair length changes at least 3% of a small sketch, for all curls and face shapes, with three sizes of ears and three colors. In one of those colors, it's also seen to come further down. 59 thieves, in hats and frosting, each match their own length best. No cut hides a step of the color, curls, eyes, eyebrows or ears, on four awkward faces. |
 | A friend's link doesn't give its thief away. | Given a link, the casebook's cards leave out just those with its number and difficulty, and all keep their places. | The link is read from the address, and holds until its own case is started. A hidden card has no face, name or result, and the tally and what's stored don't change. |
@@ -72,6 +89,8 @@ and they look only at faces and the doorway.
 - With reduced motion the thief appears, stands for just the promised time, and vanishes. Otherwise
   there's a dash in before that time, and a dash out after it.
 - A near tie ends the case. By then you've seen the lineup, so more sketching wouldn't be from memory.
+  Dot names every guest who's marked "Maybe", nearest first, with equals in lineup order.
+- The chart's foot numbers every draft if they fit, and otherwise every second, third and so on.
 - "Fiddling" is the single-feature adjustments that led to the portrait you handed in. Those you went
   back on are charted, but not counted.
 - The clues compare the nearest guest with the runner-up, or with the real thief if Dot accused
