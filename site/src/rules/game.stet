@@ -106,6 +106,22 @@ pub fn Game.is_in_the_running(self, guest: Size) -> Bool {
   @steps_to(guest) - @steps_to(@finding().nearest) <= detective.near_tie
 }
 
+// Everyone who's in the running, nearest first, with equals in the order of the lineup.
+pub fn Game.front_runners(self) -> List<Size> {
+  claim every guest in result { guest < @party.faces.size }
+  claim every guest in 0..@party.faces.size { result.has(guest) == @is_in_the_running(guest) }
+  claim every i in 1..result.size {
+    (@steps_to(result[i - 1]), result[i - 1]) < (@steps_to(result[i]), result[i])
+  }
+
+  var guests = List<Size>()
+  for guest in 0..@party.faces.size {
+    if @is_in_the_running(guest) { guests.push(guest) }
+  }
+
+  guests.sorted_by(guest => @steps_to(guest))
+}
+
 pub type Outcome = caught | wrong_guest | too_close
 
 // What the detective would make of a portrait. Only here is her answer compared with the truth.

@@ -77,14 +77,21 @@ fn headline(game: Game) -> Text {
 
 fn speech(game: Game, scene: Scene) -> Text {
   finding = game.finding()
-  (nearest, runner_up) = (game.party.name(finding.nearest), game.party.name(finding.runner_up))
+  nearest = game.party.name(finding.nearest)
   match (scene, game.outcome()) {
     (:comparing(_), _) => "Hmm. I'll count how many steps each guest is from your portrait…"
-    (_, :too_close) => "It could be {nearest}, but it could just as well be {runner_up}. I won't accuse anyone on a near tie."
+    (_, :too_close) => "It could be {maybes(game)}. I won't accuse anyone on a near tie."
     (:verdict, _) => "Nobody looks as much like this portrait as… {nearest}! I accuse you!"
     (:truth, :caught) =>
       "{nearest} was {finding.lead} steps closer to your portrait than anyone else. Elementary!"
     (:truth, :wrong_guest) =>
       "Sorry, {nearest}! But you were {finding.lead} steps closer to the portrait than anyone else."
   }
+}
+
+fn maybes(game: Game) -> Text {
+  var names = game.front_runners().map(guest => game.party.name(guest))
+  last = names.pop() else panic("the nearest guest is always in the running")
+  if names is [only] { return "{only}, but it could just as well be {last}" }
+  "{names.join(", ")} or {last}"
 }

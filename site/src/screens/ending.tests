@@ -39,9 +39,21 @@ test "on a near tie nobody is accused" {
   // Ada is 14 steps from this, and Effie and Nico are 16.
   tab = ending_for("3335132333")
   expect tab.texts(css("h1")) == ["Too close to call. It was Dev."]
-  expect tab.has_text(css(".bubble"), "It could be Ada, but it could just as well be Effie.")
+  expect tab.has_text(css(".bubble"), "It could be Ada, Effie or Nico.")
   expect labeled(tab, ".suspicion") == ["Ada", "Effie", "Nico"]
   expect tab.texts(css(".suspicion")) == ["Maybe", "Maybe", "Maybe"]
+}
+
+test "Dot names everyone in a near tie, nearest first, with equals in lineup order" {
+  (levels, names) = each(
+    ("3333333333", "Ada, Pia, Zuzu, Dev, Effie or Nico"),
+    ("3303333333", "Dev, Nico or Zuzu"),
+    ("2303333333", "Dev, but it could just as well be Nico"),
+    ("2303233333", "Nico, but it could just as well be Dev"),
+  )
+
+  expect ending_for(levels).texts(css(".bubble"))
+    == ["It could be {names}. I won't accuse anyone on a near tie."]
 }
 
 test "Dot measures each guest in turn, and accuses before the thief is shown" {
