@@ -1,4 +1,5 @@
-.plot { position: relative; height: 12.5rem; margin: 1.75rem 0.75rem 1.25rem 3.5rem; }
+.plot, .numbers { position: relative; margin-inline: 3.5rem 0.75rem; }
+.plot { height: 12.5rem; margin-block: 1.75rem 0.7rem; }
 .plot svg { position: absolute; width: 100%; height: 100%; overflow: visible; }
 
 .gridline { position: absolute; inset-inline: 0; border-top: 1px solid #eadbc8; }
@@ -30,6 +31,21 @@ line { stroke: currentColor; stroke-width: 3; }
   font-size: 0.72rem;
   white-space: nowrap;
   pointer-events: none;
+}
+
+.numbers { height: 1.9rem; color: var(--soft-ink); font-size: 0.8rem; font-variant-numeric: tabular-nums; container-type: inline-size; }
+
+/* A stride is the fewest whole columns that hold a number and a gap. A number only has any width if
+   its column is the first of a stride. */
+.numbers span {
+  --column: calc(100cqw / var(--count));
+  --middle: calc((var(--place) + 0.5) * var(--column));
+  --stride: round(up, (var(--digits) + 0.6) * 1ch, var(--column));
+  position: absolute;
+  left: var(--middle);
+  max-width: calc((var(--column) - mod(var(--middle), var(--stride))) * 10000);
+  overflow: hidden;
+  translate: -50%;
 }
 
 .legend { display: flex; flex-wrap: wrap; gap: 0.2rem 1.1rem; justify-content: center; margin: 0; padding: 0; font-size: 0.82rem; list-style: none; }

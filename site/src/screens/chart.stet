@@ -58,7 +58,15 @@ pub view Chart(game: Game, steps_off: List<Int>, edit shown: Size) {
         </button>
       }
     </div>
+    <Numbers count={@book.drafts.size}/>
     <Legend has_forks={@kept.size < @book.drafts.size}/>
+  </div>
+}
+
+// The style sheet hides those that there's no room for. A screen reader has the dots' own labels.
+view Numbers(count: Size) {
+  <div class="numbers" aria-hidden={true} style.--count={count} style.--digits={"{count}".size}>
+    for i in 0..count { <span style.--place={i}>"{i + 1}"</span> }
   </div>
 }
 

@@ -105,3 +105,36 @@ test "a pick is credited with the steps that it gained" {
   expect tab.texts(css(".journey > p"))
     == ["Picking took you 4 steps closer. No draft was closer than the one you handed in."]
 }
+
+// Returns the numbers that can be seen along the chart's foot. Each has to be under its own dot,
+// and clear of the one before.
+fn numbers_shown(tab: BrowserTab) -> List<Int> {
+  (dots, texts) = (tab.bounding_boxes(css(".plot .dot")), tab.texts(css(".numbers span")))
+  var shown = List<Int>(), taken = 0.0
+  for i, box in tab.bounding_boxes(css(".numbers span")) {
+    if box.width == 0.0 { continue }
+    expect texts[i] == "{i + 1}" and box.width >= 6.0 * F64(texts[i].size)
+    expect (box.x + box.width / 2.0 - dots[i].x - dots[i].width / 2.0).abs() < 1.0
+    expect box.x >= taken + 4.0 and box.y >= dots[i].y + dots[i].height
+    taken = box.x + box.width
+    shown.push(i + 1)
+  }
+
+  shown
+}
+
+test "the chart's foot has as many draft numbers as fit" {
+  set_time_limit(120s)
+  (drafts, width, stride) =
+    each((1, 320, 1), (9, 320, 1), (17, 320, 2), (17, 1280, 1), (45, 320, 5))
+  tab = start_sketching(number: 7, level: "rookie")
+  for _ in 1..drafts {
+    tab.click("Pick the closest")
+    tab.press("m")
+  }
+
+  hand_in(tab)
+  tab.click("Skip to the answer")
+  tab.resize(width, 800)
+  expect numbers_shown(tab) == List.filled_by(drafts.ceil_div(stride), i => 1 + i * stride)
+}
