@@ -1,6 +1,7 @@
 // Draws a face, either as the witness's crayon sketch or as a guest in full color.
-import ../rules/face { Face }
+import ../rules/face { Face, plain_face }
 import ../rules/party { Coloring, cloth_count, skin_count }
+import ../rules/portrait { Portrait }
 import ./build { Build, freckles }
 
 const hair_colors: [Literal; 7] = [
@@ -13,8 +14,10 @@ const cloth_colors: [Literal; cloth_count] = [
   "#ef6f91", "#3fb0a5", "#f4b63f", "#6f8fe8", "#9d74d6", "#7fbf5a", "#f0794f", "#58bde6",
 ]
 
-pub view Sketch(face: Face, label: Str? = none) {
-  <Frame label={label} top={-104} bottom={120}><Figure face={face} coloring={none}/></Frame>
+pub view Sketch(portrait: Portrait, label: Str? = none) {
+  <Frame label={label} top={-104} bottom={120}>
+    <Figure face={portrait.filled_from(plain_face)} coloring={none}/>
+  </Frame>
 }
 
 pub view Photo(face: Face, coloring: Coloring, has_frosting: Bool = false, label: Str? = none) {

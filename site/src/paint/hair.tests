@@ -1,11 +1,11 @@
 // A step of hair length has to be plain to see, and has to look like a step of length.
 import test_tabs { css, wait }
-import ../helpers { digits, draw, drawn, slide, start_case, start_sketching }
+import ../helpers { digits, draw, drawn, face_of, slide, start_case, start_sketching }
 import ../rules/casebook { Entry }
 import ../rules/face { Face, Feature, Level, plain_face }
 import ../rules/party { CaseNumber, Party }
 import ./camera { Camera, Picture, Screenshots, hair_colors }
-import ./sheets { face_of, open_sheet, scale_of, sketches, thieves }
+import ./sheets { open_sheet, scale_of, sketches, thieves }
 
 with test_tabs, Screenshots = process("screenshots.mjs")
 
@@ -187,9 +187,9 @@ test "the biggest hair and the hat on it fit their frames" {
   var entries = List<Entry>()
   for number in 1..=9999 {
     face = Party(number, :rookie).thief_face()
-    is_new = not entries.any(it => it.portrait.levels[2..4] == face.levels[2..4])
+    is_new = not entries.any(it => it.face.levels[2..4] == face.levels[2..4])
     if face.level(:hair_length) == 6 and is_new {
-      entries.push(Entry { number, difficulty: :rookie, portrait: face })
+      entries.push(Entry { number, difficulty: :rookie, face })
     }
   }
 

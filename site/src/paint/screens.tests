@@ -1,10 +1,10 @@
 // Wherever a face is shown, what tells its levels from those a step away has to be painted.
 import test_tabs { open_blank_tab, wait }
-import ../helpers { digits, draw, drawn, hand_in, start_case }
+import ../helpers { digits, draw, drawn, face_of, hand_in, start_case }
 import ../rules/face { Face, Feature, Level }
 import ../rules/party { Party }
 import ./camera { Camera, Color, Picture, Screenshots, hair_colors }
-import ./sheets { face_of, sketches }
+import ./sheets { sketches }
 
 with test_tabs, Screenshots = process("screenshots.mjs")
 

@@ -6,12 +6,6 @@ import ../rules/face { Face, Feature, Level, plain_face }
 import ../rules/party { CaseNumber }
 import ./camera { Camera, Picture }
 
-pub fn face_of(digits: Str) -> Face {
-  var face = plain_face
-  for i, feature in Feature.all { face = face.adjusted(feature, Level(Int(digits[i]) - '0')) }
-  face
-}
-
 // At this width the cards are six to a row, and each face is a whole number of CSS pixels wide, so
 // they're all painted alike. That's 75, which is smaller than an offer on the smallest phone.
 pub fn open_sheet(entries: List<Entry>, pixel_ratio: F64) -> Camera {
@@ -31,13 +25,13 @@ fn shoot_sheet(entries: List<Entry>, side: Str, pixel_ratio: Int, size: Int) -> 
 
 // The default is fine enough to show a single freckle.
 pub fn sketches(faces: [Face], pixel_ratio: Int = 5, size: Int = 224) -> List<Picture> {
-  entries = faces.map(portrait => Entry { number: 1, difficulty: :rookie, portrait })
+  entries = faces.map(face => Entry { number: 1, difficulty: :rookie, face })
   shoot_sheet(entries, ":first-child", pixel_ratio, size)
 }
 
 // The thieves of these Rookie cases, in their hats and frosting.
 pub fn thieves(numbers: [CaseNumber], pixel_ratio: Int, size: Int) -> List<Picture> {
-  entries = numbers.map(number => Entry { number, difficulty: :rookie, portrait: plain_face })
+  entries = numbers.map(number => Entry { number, difficulty: :rookie, face: plain_face })
   shoot_sheet(entries, ":last-child", pixel_ratio, size)
 }
 

@@ -1,14 +1,38 @@
 // The cases that have been played in this browser.
 import json { Json }
-import ./face { Face }
+import ./face { Face, Feature, plain_face }
 import ./game { Game }
 import ./party { CaseNumber, Difficulty }
+import ./portrait { Portrait, least_drawn }
 
 const entries_kept = 6
 
-// The thief and the outcome can be worked out again from these.
-pub data Entry { number: CaseNumber, difficulty: Difficulty, portrait: Face }
-pub Entry is Json
+// The thief and the outcome can be worked out again from these. The blanks are listed beside a
+// whole face, which is all that older casebooks have.
+pub data Entry {
+  number: CaseNumber,
+  difficulty: Difficulty,
+  face: Face,
+  blanks: List<Feature> = [],
+} where Feature.all.count(feature => not blanks.has(feature)) >= least_drawn
+
+pub Entry is Json { face as "portrait" }
+
+pub fn Entry.new(number: CaseNumber, difficulty: Difficulty, portrait: Portrait) -> Entry {
+  claim result.number == number and result.difficulty == difficulty
+  claim result.portrait() == portrait
+
+  Entry { number, difficulty, face: portrait.filled_from(plain_face), blanks: portrait.blanks() }
+}
+
+pub fn Entry.portrait(self) -> Portrait {
+  var levels = Portrait(@face).levels
+  for at, feature in Feature.all {
+    if @blanks.has(feature) { levels[at] = none }
+  }
+
+  Portrait { levels }
+}
 
 // `recent` has the newest first. The counts include older cases too.
 pub data Casebook { played: Size = 0, caught: Size = 0, recent: List<Entry> = [] }
@@ -22,19 +46,13 @@ pub fn Casebook.file(edit self, game: Game) {
   // The case goes on top, and only the oldest of six makes way for it.
   claim @recent.size == min(old @recent.size + 1, 6)
   claim @recent[0].number == game.party.number and @recent[0].difficulty == game.party.difficulty
-  claim @recent[0].portrait == game.book.portrait()
+  claim @recent[0].portrait() == game.book.portrait()
   claim every i in 1..@recent.size { @recent[i] == (old @recent)[i - 1] }
 
   @played += 1
   if game.outcome() == :caught { @caught += 1 }
 
-  party = game.party
-  @recent.insert(0, Entry {
-    number: party.number,
-    difficulty: party.difficulty,
-    portrait: game.book.portrait(),
-  })
-
+  @recent.insert(0, Entry(game.party.number, game.party.difficulty, game.book.portrait()))
   @recent.truncate(entries_kept)
 }
 

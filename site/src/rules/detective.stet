@@ -1,6 +1,7 @@
 // How the detective decides. She's given a portrait and the guests' faces, and nothing else, so she
 // can't know who the thief is.
-import ./face { Face, Feature, steps_between, steps_in }
+import ./face { Face, Feature }
+import ./portrait { Portrait }
 
 // If the two best matches are within this many steps of each other, she won't accuse either.
 pub const near_tie = 2
@@ -12,18 +13,17 @@ pub fn Finding.accused(self) -> Size? {
   if @lead > near_tie { @nearest } else { none }
 }
 
-pub fn examine(portrait: Face, lineup: [Face]) -> Finding {
+pub fn examine(portrait: Portrait, lineup: [Face]) -> Finding {
   require lineup.size >= 2
 
   claim result.nearest < lineup.size and result.runner_up < lineup.size
   claim result.nearest != result.runner_up
   claim result.lead >= 0
   claim result.lead
-    == steps_between(portrait, lineup[result.runner_up])
-      - steps_between(portrait, lineup[result.nearest])
+    == portrait.steps_to(lineup[result.runner_up]) - portrait.steps_to(lineup[result.nearest])
   claim every other in 0..lineup.size {
     other == result.nearest
-      or steps_between(portrait, lineup[other]) >= steps_between(portrait, lineup[result.runner_up])
+      or portrait.steps_to(lineup[other]) >= portrait.steps_to(lineup[result.runner_up])
   }
 
   // She accuses a guest exactly when nobody else comes near to matching as well.
@@ -31,18 +31,17 @@ pub fn examine(portrait: Face, lineup: [Face]) -> Finding {
     (result.accused() == some(guest)) == stands_out(guest, portrait, lineup)
   }
 
-  steps = lineup.map(face => steps_between(portrait, face))
+  steps = lineup.map(face => portrait.steps_to(face))
   (nearest, runner_up) = two_lowest(steps)
   Finding { nearest, runner_up, lead: steps[runner_up] - steps[nearest] }
 }
 
 // The margin is written out, so that a slip in `near_tie` can't change the claims along with it.
-pub spec fn stands_out(guest: Int, portrait: Face, lineup: [Face]) -> Bool {
+pub spec fn stands_out(guest: Int, portrait: Portrait, lineup: [Face]) -> Bool {
   require 0 <= guest < lineup.size
 
   every other in 0..lineup.size {
-    other == guest
-      or steps_between(portrait, lineup[other]) - steps_between(portrait, lineup[guest]) >= 3
+    other == guest or portrait.steps_to(lineup[other]) - portrait.steps_to(lineup[guest]) >= 3
   }
 }
 
@@ -71,14 +70,13 @@ fn two_lowest(numbers: [Int]) -> (Size, Size) {
 pub data Clue { feature: Feature, weight: Int }
 
 // Returns a clue for each feature, with the strongest first.
-pub fn clues(portrait: Face, guest: Face, rival: Face) -> List<Clue> {
+pub fn clues(portrait: Portrait, guest: Face, rival: Face) -> List<Clue> {
   claim every feature: Feature { result.count(clue => clue.feature == feature) == 1 }
 
   // The clues account for the whole of the guest's lead.
-  claim result.sum(clue => clue.weight)
-    == steps_between(portrait, rival) - steps_between(portrait, guest)
+  claim result.sum(clue => clue.weight) == portrait.steps_to(rival) - portrait.steps_to(guest)
   claim every clue in result {
-    clue.weight == steps_in(clue.feature, portrait, rival) - steps_in(clue.feature, portrait, guest)
+    clue.weight == portrait.steps_in(clue.feature, rival) - portrait.steps_in(clue.feature, guest)
   }
 
   claim every i in 1..result.size { result[i - 1].weight >= result[i].weight }
@@ -86,13 +84,30 @@ pub fn clues(portrait: Face, guest: Face, rival: Face) -> List<Clue> {
   var found = List<Clue>()
   for at, feature in Feature.all {
     invariant found.sum(clue => clue.weight)
-      == Feature.all[..at].sum(done => steps_in(done, portrait, rival))
-        - Feature.all[..at].sum(done => steps_in(done, portrait, guest))
+      == Feature.all[..at].sum(done => portrait.steps_in(done, rival))
+        - Feature.all[..at].sum(done => portrait.steps_in(done, guest))
 
-    weight = steps_in(feature, portrait, rival) - steps_in(feature, portrait, guest)
+    weight = portrait.steps_in(feature, rival) - portrait.steps_in(feature, guest)
     found.push(Clue { feature, weight })
   }
 
   found.sort_by(clue => -clue.weight)
   found
+}
+
+// A blank never counts for or against anyone: Dot would find just the same if the guests had any
+// other levels there.
+pub proof fn blanks_count_for_nobody(portrait: Portrait, lineup: [Face], others: [Face]) {
+  require lineup.size >= 2 and others.size == lineup.size
+  require every guest in 0..lineup.size {
+    every feature: Feature {
+      portrait.is_blank(feature) or lineup[guest].level(feature) == others[guest].level(feature)
+    }
+  }
+
+  claim every guest in 0..lineup.size {
+    portrait.steps_to(lineup[guest]) == portrait.steps_to(others[guest])
+  }
+
+  claim examine(portrait, lineup).accused() == examine(portrait, others).accused()
 }

@@ -1,4 +1,5 @@
 import ./face { Face, Feature, plain_face }
+import ./portrait { plain_portrait }
 
 // Returns a face that's this many steps from the plain one.
 fn face_at(steps: Int) -> Face {
@@ -10,7 +11,7 @@ fn face_at(steps: Int) -> Face {
   face
 }
 
-fn examine_at(steps: [Int]) -> Finding { examine(plain_face, steps.map(face_at)) }
+fn examine_at(steps: [Int]) -> Finding { examine(plain_portrait, steps.map(face_at)) }
 
 test "a lead of three steps is enough, wherever the guest stands" {
   expect examine_at([4, 7, 9]).accused() == some(0)
@@ -27,7 +28,7 @@ test "she declines on a tie, and on a lead of one or two steps" {
 test "a tie for second place doesn't stop her" { expect examine_at([9, 9, 2]).accused() == some(2) }
 
 test "the order of the lineup doesn't change whom she accuses" (
-  portrait: Face,
+  portrait: Portrait,
   a: Face,
   b: Face,
   others: List<Face>,
@@ -39,7 +40,7 @@ test "the order of the lineup doesn't change whom she accuses" (
 }
 
 test "clues run from the most telling to the most misleading" {
-  portrait = plain_face.adjusted(:nose, 6).adjusted(:ears, 0).adjusted(:eyes, 4)
+  portrait = plain_portrait.adjusted(:nose, 6).adjusted(:ears, 0).adjusted(:eyes, 4)
   guest = plain_face.adjusted(:nose, 5).adjusted(:eyes, 4).adjusted(:ears, 4)
   rival = plain_face.adjusted(:nose, 1).adjusted(:ears, 2)
   expect clues(portrait, guest, rival).filter(clue => clue.weight != 0) == [
@@ -47,4 +48,20 @@ test "clues run from the most telling to the most misleading" {
     Clue { feature: :eyes, weight: 1 },
     Clue { feature: :ears, weight: -2 },
   ]
+}
+
+test "she accuses as if every guest matched the portrait's blanks" (
+  portrait: Portrait,
+  a: Face,
+  b: Face,
+  others: List<Face>,
+) {
+  lineup = [a, b] + others
+  levelled = lineup.map(face => {
+    var same = face
+    for feature in portrait.blanks() { same = same.adjusted(feature, 3) }
+    same
+  })
+
+  expect examine(portrait, lineup) == examine(Portrait(portrait.filled_from(plain_face)), levelled)
 }

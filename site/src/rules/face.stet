@@ -15,6 +15,8 @@ pub table Feature | label: Str    | low: Str   | high: Str {
   freckles        | "Freckles"    | "none"     | "lots"
 }
 
+pub Feature is Json
+
 pub const top_level = 6
 pub const middle_level = 3
 

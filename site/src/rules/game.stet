@@ -1,7 +1,8 @@
 // One case, from the glimpse at the door to the accusation.
 import ./detective { Clue, Finding }
-import ./face { Face, Feature, steps_between, steps_in }
+import ./face { Face, Feature }
 import ./party { Coloring, Party }
+import ./portrait { Portrait }
 import ./sketchbook { Move, Sketchbook }
 
 pub type Stage = glimpse | sketching | handed_in
@@ -86,16 +87,16 @@ pub fn Game.finding(self) -> Finding {
   claim terminates
 
   // It's the open draft that she's shown, and this party that she compares it with.
-  claim result == detective.examine(@book.drafts[@book.open_at].face, @party.faces)
+  claim result == detective.examine(@book.drafts[@book.open_at].portrait, @party.faces)
 
   detective.examine(@book.portrait(), @party.faces)
 }
 
 pub fn Game.steps_to(self, guest: Size) -> Int {
   require guest < @party.faces.size
-  claim result == steps_between(@book.drafts[@book.open_at].face, @party.faces[guest])
+  claim result == @book.drafts[@book.open_at].portrait.steps_to(@party.faces[guest])
 
-  steps_between(@book.portrait(), @party.faces[guest])
+  @book.portrait().steps_to(@party.faces[guest])
 }
 
 // Whether a guest is the nearest match, or in a near tie with it.
@@ -125,7 +126,7 @@ pub fn Game.front_runners(self) -> List<Size> {
 pub type Outcome = caught | wrong_guest | too_close
 
 // What the detective would make of a portrait. Only here is her answer compared with the truth.
-pub fn outcome_of(portrait: Face, party: Party) -> Outcome {
+pub fn outcome_of(portrait: Portrait, party: Party) -> Outcome {
   spec accused = detective.examine(portrait, party.faces).accused()
   claim (result == :caught) == (accused == some(party.thief))
   claim (result == :too_close) == (accused is none)
@@ -133,8 +134,7 @@ pub fn outcome_of(portrait: Face, party: Party) -> Outcome {
   // Nobody is told that they caught the thief if their portrait is as much like another guest.
   claim if result == :caught {
     every guest, face in party.faces {
-      guest == party.thief
-        or steps_between(portrait, face) > steps_between(portrait, party.faces[party.thief])
+      guest == party.thief or portrait.steps_to(face) > portrait.steps_to(party.faces[party.thief])
     }
   }
 
@@ -173,11 +173,11 @@ pub fn Game.clues(self) -> List<Clue> {
   claim result.sum(clue => clue.weight) == @steps_to(@rival()) - @steps_to(@finding().nearest)
 
   // No feature is blamed for another's steps, and the first and last clues are the strongest.
-  spec portrait = @book.drafts[@book.open_at].face
+  spec portrait = @book.drafts[@book.open_at].portrait
   claim every clue in result {
     clue.weight
-      == steps_in(clue.feature, portrait, @party.faces[@rival()])
-        - steps_in(clue.feature, portrait, @party.faces[@finding().nearest])
+      == portrait.steps_in(clue.feature, @party.faces[@rival()])
+        - portrait.steps_in(clue.feature, @party.faces[@finding().nearest])
   }
 
   claim every i in 1..result.size { result[i - 1].weight >= result[i].weight }

@@ -1,5 +1,5 @@
-import ./face { plain_face, steps_between }
 import ./party { Difficulty }
+import ./portrait { plain_portrait }
 import ./sketchbook { Offer }
 
 test "the portrait can only change between the glimpse and handing in" {
@@ -13,7 +13,7 @@ test "the portrait can only change between the glimpse and handing in" {
   game.act(:lose_sight)
   game.act(:sketch(:go_back))
   expect game.stage == :handed_in
-  expect game.book.portrait() == plain_face.adjusted(:nose, 6)
+  expect game.book.portrait() == plain_portrait.adjusted(:nose, 6)
 }
 
 // Plays the planned rounds with a perfect memory, but never deals again or adjusts anything.
@@ -21,7 +21,7 @@ fn solves_by_picking(party: Party, seed: u32) -> Bool {
   var game = Game(party, seed)
   game.act(:lose_sight)
   while not game.book.has_done_rounds() {
-    steps = game.book.offers().map(face => steps_between(face, party.thief_face()))
+    steps = game.book.offers().map(offer => offer.steps_to(party.thief_face()))
     closest = steps.find(steps.min() else panic("there are offers")) else panic("it's in the list")
     game.act(:sketch(:pick(Offer(closest))))
   }

@@ -6,6 +6,7 @@ import ./detective
 import ./face {
   Face, Feature, Level, middle_level, plain_face, steps_are_a_distance, steps_between,
 }
+import ./portrait { Portrait, plain_portrait }
 
 pub const last_case = 9999
 
@@ -126,11 +127,11 @@ fn invent_guests(count: Size, edit rng: Rng) -> List<Guest> {
   guests
 }
 
-// Every case can be solved, by any portrait that's within three steps of the thief. And a witness
-// who's within six steps never gets an innocent guest accused.
+// Every case can be solved, by any portrait without blanks that's within three steps of the thief.
+// And one that's within six steps never gets an innocent guest accused.
 pub proof fn a_good_likeness_is_rewarded(party: Party, portrait: Face) {
   spec steps_off = steps_between(portrait, party.thief_face())
-  spec accused = detective.examine(portrait, party.faces).accused()
+  spec accused = detective.examine(Portrait(portrait), party.faces).accused()
   claim if steps_off <= 3 { accused == some(party.thief) }
   claim if steps_off <= 6 { accused is none or accused == some(party.thief) }
 
@@ -144,7 +145,15 @@ pub proof fn a_good_likeness_is_rewarded(party: Party, portrait: Face) {
   }
 }
 
+// However much is left blank, a witness who's within two steps on the rest harms no innocent guest.
+pub proof fn a_true_part_accuses_nobody_else(party: Party, portrait: Portrait) {
+  spec accused = detective.examine(portrait, party.faces).accused()
+  claim if portrait.steps_to(party.thief_face()) <= 2 {
+    accused is none or accused == some(party.thief)
+  }
+}
+
 // A witness who draws nothing gets nobody accused.
 pub proof fn the_plain_face_accuses_nobody(party: Party) {
-  claim detective.examine(plain_face, party.faces).accused() is none
+  claim detective.examine(plain_portrait, party.faces).accused() is none
 }

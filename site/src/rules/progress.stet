@@ -1,5 +1,6 @@
 // Whether the portrait got better or worse as the witness worked on it.
-import ./face { Face, steps_between }
+import ./face { Face, plain_face, steps_between }
+import ./portrait { Portrait }
 import ./sketchbook { Sketchbook }
 
 // A gain is a number of steps toward the thief, so a negative one is a loss. Only the changes that
@@ -12,6 +13,13 @@ pub data Progress {
   best: Size,
 }
 
+// Drafts with different blanks have to be compared, so here a blank is as on the starting face.
+fn charted_steps(portrait: Portrait, truth: Face) -> Int {
+  claim result == range_list(0, 10).sum(i => ((portrait.levels[i] else 3) - truth.levels[i]).abs())
+
+  steps_between(portrait.filled_from(plain_face), truth)
+}
+
 // These two go over the adjustments that led to draft `at`, and add up their gains or count them.
 spec fn gained_by_adjusting(book: Sketchbook, truth: Face, at: Size) -> Int {
   require at < book.drafts.size
@@ -19,7 +27,8 @@ spec fn gained_by_adjusting(book: Sketchbook, truth: Face, at: Size) -> Int {
 
   if at == 0 { return 0 }
   draft = book.drafts[at]
-  gain = steps_between(book.drafts[draft.parent].face, truth) - steps_between(draft.face, truth)
+  gain =
+    charted_steps(book.drafts[draft.parent].portrait, truth) - charted_steps(draft.portrait, truth)
   gained_by_adjusting(book, truth, draft.parent)
     + if draft.origin is :adjusted(_) { gain } else { 0 }
 }
@@ -34,7 +43,7 @@ spec fn adjustments_behind(book: Sketchbook, at: Size) -> Int {
 }
 
 pub fn progress_of(book: Sketchbook, truth: Face) -> Progress {
-  claim result.steps_off == book.drafts.map(draft => steps_between(draft.face, truth))
+  claim result.steps_off == book.drafts.map(draft => charted_steps(draft.portrait, truth))
 
   // Between them, picking and fiddling account for the whole journey.
   claim result.picking_gain + result.fiddling_gain
@@ -51,7 +60,7 @@ pub fn progress_of(book: Sketchbook, truth: Face) -> Progress {
   claim result.best == book.open_at
     or result.steps_off[result.best] < result.steps_off[book.open_at]
 
-  steps_off = book.drafts.map(draft => steps_between(draft.face, truth))
+  steps_off = book.drafts.map(draft => charted_steps(draft.portrait, truth))
   var picking_gain = 0, fiddling_gain = 0, adjustments = 0
   var at = book.open_at
   while at != 0 {

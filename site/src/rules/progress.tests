@@ -22,7 +22,7 @@ test "an adjustment that was gone back on is charted, but isn't counted" {
 
 test "picks and adjustments are each credited with their own steps" {
   var book = book_after([:adjust(:mouth, 0)])
-  truth = book.offers()[4].adjusted(:mouth, 3)
+  truth = book.offers()[4].filled_from(plain_face).adjusted(:mouth, 3)
   hair_steps = steps_between(plain_face, truth)
   book.apply(:pick(4))
   book.apply(:adjust(:eyes, 4))

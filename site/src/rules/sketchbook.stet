@@ -1,13 +1,14 @@
 // The witness's drafts. A draft is never erased or drawn over, so going back to one is exact. Like
 // the variations, this file knows nothing of the party.
-import ./face { Face, Feature, Level, plain_face }
+import ./face { Feature, Level, plain_face }
+import ./portrait { Portrait, plain_portrait }
 import ./variations { offer_count, planned_rounds, variations }
 
 // How a draft came about.
 pub type Origin = blank | picked | adjusted(Feature)
 
 // `parent` is the draft that this one was made from, and `round` counts the picks that led to it.
-pub data Draft { face: Face, origin: Origin, parent: Size, round: Int }
+pub data Draft { portrait: Portrait, origin: Origin, parent: Size, round: Int }
 
 pub type Offer = Int where 0 <= it < offer_count
 
@@ -31,15 +32,15 @@ pub type Sketchbook {
   claim @drafts[0] == first_draft
   claim every i in 1..@drafts.size { @drafts[i].parent < i }
 
-const first_draft = Draft { face: plain_face, origin: :blank, parent: 0, round: 0 }
+const first_draft = Draft { portrait: plain_portrait, origin: :blank, parent: 0, round: 0 }
 
 pub fn Sketchbook.new(seed: u32) -> Sketchbook {
-  claim result.drafts.size == 1 and result.portrait() == plain_face
+  claim result.drafts.size == 1 and result.portrait() == plain_portrait
 
   Sketchbook { drafts: [first_draft], open_at: 0, seed, redeals: Map() }
 }
 
-pub fn Sketchbook.portrait(self) -> Face { @drafts[@open_at].face }
+pub fn Sketchbook.portrait(self) -> Portrait { @drafts[@open_at].portrait }
 
 pub fn Sketchbook.round(self) -> Int { @drafts[@open_at].round }
 
@@ -47,13 +48,19 @@ pub fn Sketchbook.has_done_rounds(self) -> Bool { @round() >= planned_rounds }
 
 pub fn Sketchbook.can_go_back(self) -> Bool { @open_at != 0 }
 
-pub fn Sketchbook.offers(self) -> List<Face> {
+pub fn Sketchbook.offers(self) -> List<Portrait> {
   // The offers vary the open draft, in its own round.
   claim any seed: Int {
-    result == variations(@drafts[@open_at].face, @drafts[@open_at].round, seed)
+    result
+      == variations(
+        @drafts[@open_at].portrait.filled_from(plain_face),
+        @drafts[@open_at].round,
+        seed,
+      ).map(face => Portrait(face))
   }
 
-  variations(@portrait(), @round(), @seed + (@redeals.get(@round()) else 0))
+  variations(@portrait().filled_from(plain_face), @round(), @seed + (@redeals.get(@round()) else 0))
+    .map(face => Portrait(face))
 }
 
 pub fn Sketchbook.apply(edit self, move: Move) {
@@ -67,9 +74,9 @@ pub fn Sketchbook.apply(edit self, move: Move) {
     :pick(offer) => before.offers()[offer]
     :keep_mine | :deal_again => before.portrait()
     :adjust(feature, level) => before.portrait().adjusted(feature, level)
-    :turn_to(draft) if draft < before.drafts.size => before.drafts[draft].face
+    :turn_to(draft) if draft < before.drafts.size => before.drafts[draft].portrait
     :turn_to(_) => before.portrait()
-    :go_back => before.drafts[before.drafts[before.open_at].parent].face
+    :go_back => before.drafts[before.drafts[before.open_at].parent].portrait
   }
 
   // A change adds one draft, which records where it came from and how. Other moves add none.
@@ -94,8 +101,8 @@ pub fn Sketchbook.apply(edit self, move: Move) {
     :keep_mine => @add(@portrait(), :picked, @round() + 1)
     :deal_again => @redeals.get_or_insert(@round(), 0) += 1
     :adjust(feature, level) => {
-      face = @portrait().adjusted(feature, level)
-      if face != @portrait() { @add(face, :adjusted(feature), @round()) }
+      adjusted = @portrait().adjusted(feature, level)
+      if adjusted != @portrait() { @add(adjusted, :adjusted(feature), @round()) }
     }
     :turn_to(draft) => if draft < @drafts.size { @open_at = draft }
     :go_back => @open_at = @drafts[@open_at].parent
@@ -105,13 +112,13 @@ pub fn Sketchbook.apply(edit self, move: Move) {
 spec fn makes_a_draft(book: Sketchbook, move: Move) -> Bool {
   match move {
     :pick(_) | :keep_mine => true
-    :adjust(feature, level) => level != book.portrait().level(feature)
+    :adjust(feature, level) => book.portrait().level(feature) is some(drawn) and drawn != level
     else => false
   }
 }
 
-fn Sketchbook.add(edit self, take face: Face, origin: Origin, round: Int) {
-  @drafts.push(Draft { face, origin, parent: @open_at, round })
+fn Sketchbook.add(edit self, take portrait: Portrait, origin: Origin, round: Int) {
+  @drafts.push(Draft { portrait, origin, parent: @open_at, round })
   @open_at = @drafts.size - 1
 }
 

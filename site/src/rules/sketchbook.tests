@@ -11,9 +11,9 @@ test "going back retraces the changes one at a time, and stops at the plain face
   book.apply(:go_back)
   expect book.portrait() == picked and book.round() == 1
   book.apply(:go_back)
-  expect book.portrait() == plain_face and not book.can_go_back()
+  expect book.portrait() == plain_portrait and not book.can_go_back()
   book.apply(:go_back)
-  expect book.portrait() == plain_face and book.drafts.size == 3
+  expect book.portrait() == plain_portrait and book.drafts.size == 3
 }
 
 test "a change to an old draft starts a branch, and keeps the later drafts" {
@@ -33,7 +33,7 @@ test "an adjustment that changes nothing makes no draft" {
 }
 
 test "any portrait that was ever on show can be had back" (moves: List<Move>) {
-  var book = Sketchbook(1), seen = List<(Size, Face)>()
+  var book = Sketchbook(1), seen = List<(Size, Portrait)>()
   for move in moves {
     book.apply(move)
     seen.push((book.open_at, book.portrait()))

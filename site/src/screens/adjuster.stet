@@ -1,9 +1,10 @@
 // A slider for each feature.
 import ../art/dot { DotSays }
 import ../play
-import ../rules/face { Face, Feature, Level, top_level }
+import ../rules/face { Feature, Level, middle_level, top_level }
+import ../rules/portrait { Portrait }
 
-pub view Adjuster(portrait: Face) {
+pub view Adjuster(portrait: Portrait) {
   <div class="adjuster">
     <DotSays>
       <p>
@@ -12,7 +13,7 @@ pub view Adjuster(portrait: Face) {
     </DotSays>
     <div class="sliders">
       for feature in Feature.all {
-        <Slider feature={feature} level={portrait.level(feature)}/>
+        <Slider feature={feature} level={portrait.level(feature) else middle_level}/>
       }
     </div>
   </div>

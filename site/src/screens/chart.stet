@@ -46,7 +46,7 @@ pub view Chart(game: Game, steps_off: List<Int>, edit shown: Size) {
       </svg>
       for i, draft in @book.drafts key i {
         <button
-          class="plain dot dot-{outcome_of(draft.face, game.party).name}"
+          class="plain dot dot-{outcome_of(draft.portrait, game.party).name}"
           style.left="{@places[i].0}%"
           style.top="{@places[i].1}%"
           aria-label="Draft {i + 1}"

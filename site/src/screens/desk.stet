@@ -33,7 +33,7 @@ pub view Desk(book: Sketchbook) {
     <section class="easel" aria-label="Your portrait">
       <figure class="poster">
         <figcaption>"Wanted"</figcaption>
-        <Sketch face={@portrait} label="Your portrait"/>
+        <Sketch portrait={@portrait} label="Your portrait"/>
         <small>"Draft {book.open_at + 1}"</small>
       </figure>
       <div class="actions">

@@ -15,7 +15,7 @@ pub view Drafts(book: Sketchbook) {
             aria-pressed={i == book.open_at}
             on.click={play.sketch(:turn_to(i))}
           >
-            <Sketch face={draft.face}/>
+            <Sketch portrait={draft.portrait}/>
             <span>{i + 1}</span>
           </button>
         </li>

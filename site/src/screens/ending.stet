@@ -34,7 +34,7 @@ pub view Ending(game: Game) {
     <div class="accusation">
       <figure class="poster">
         <figcaption>"Wanted"</figcaption>
-        <Sketch face={game.book.portrait()} label="Your portrait"/>
+        <Sketch portrait={game.book.portrait()} label="Your portrait"/>
       </figure>
       <div class="speech">
         <h1 class={if @scene == :truth { game.outcome().name } else { "pending" }}>

@@ -1,7 +1,6 @@
 // The latest portraits, each beside the thief that it was meant to be.
 import ../art/cartoon { Photo, Sketch }
 import ../rules/casebook { Entry }
-import ../rules/face { steps_between }
 import ../rules/game { outcome_of }
 import ../rules/party { Party }
 
@@ -25,13 +24,15 @@ pub view Gallery(played: Size, caught: Size, cards: [Entry?]) {
 
 view Card(entry: Entry) {
   live party = Party(entry.number, entry.difficulty)
-  live is_caught = outcome_of(entry.portrait, @party) == :caught
+  live portrait = entry.portrait()
+  live is_caught = outcome_of(@portrait, @party) == :caught
   live fate = if @is_caught { "was caught" } else { "got away" }
-  live steps = steps_between(entry.portrait, @party.thief_face())
+  live blanks = @portrait.blanks().size
+  live steps = @portrait.steps_to(@party.thief_face())
 
   <li class="panel" class.caught={@is_caught}>
     <div class="faces">
-      <Sketch face={entry.portrait}/>
+      <Sketch portrait={@portrait}/>
       <Photo
         face={@party.thief_face()}
         coloring={@party.guests[@party.thief].coloring}
@@ -39,6 +40,9 @@ view Card(entry: Entry) {
       />
     </div>
     <strong>"{@party.name(@party.thief)} {@fate}"</strong>
-    <small>"{entry.difficulty.label} · {@steps.with_noun("step", "steps")} off"</small>
+    <small>
+      "{entry.difficulty.label} · {@steps.with_noun("step", "steps")} off"
+      if @blanks > 0 { " · {@blanks} blank" }
+    </small>
   </li>
 }

@@ -126,7 +126,7 @@ fn saved_text(shelf: [Played]) -> Text {
   recent = shelf.map(played => Entry {
     number: played.number,
     difficulty: played.difficulty,
-    portrait: if played.was_caught {
+    face: if played.was_caught {
       Party(played.number, played.difficulty).thief_face()
     } else {
       plain_face

@@ -15,7 +15,7 @@ pub view Journey(game: Game) {
     <div class="beside">
       <Chart game={game} steps_off={@progress.steps_off} shown={edit @shown}/>
       <figure class="draft">
-        <Sketch face={game.book.drafts[@shown].face}/>
+        <Sketch portrait={game.book.drafts[@shown].portrait}/>
         <figcaption aria-live="polite">
           <strong>"Draft {@shown + 1}: {steps(@progress.steps_off[@shown])} off"</strong>
           <span>{what_if(game, @shown)}</span>
@@ -57,7 +57,7 @@ fn hindsight(progress: Progress, handed_in: Size) -> Text {
 
 fn what_if(game: Game, draft: Size) -> Text {
   verb = if draft == game.book.open_at { "Dot" } else { "Dot would have" }
-  match detective.examine(game.book.drafts[draft].face, game.party.faces).accused() {
+  match detective.examine(game.book.drafts[draft].portrait, game.party.faces).accused() {
     some(guest) => "{verb} accused {game.party.name(guest)}."
     none => "{verb} accused nobody."
   }

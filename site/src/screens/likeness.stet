@@ -1,9 +1,10 @@
 // The portrait beside the real thief, and how close each feature came.
 import ../art/cartoon { Photo, Sketch }
-import ../rules/face { Face, Feature, Level, steps_between, steps_in, top_level }
+import ../rules/face { Face, Feature, Level, top_level }
 import ../rules/party { Party }
+import ../rules/portrait { Portrait }
 
-pub view Likeness(portrait: Face, party: Party) {
+pub view Likeness(portrait: Portrait, party: Party) {
   live truth = party.thief_face()
 
   <section class="likeness panel report">
@@ -11,7 +12,7 @@ pub view Likeness(portrait: Face, party: Party) {
     <p>{summary(portrait, @truth)}</p>
     <div class="pair">
       <figure>
-        <Sketch face={portrait}/>
+        <Sketch portrait={portrait}/>
         <figcaption><span class="mark drawn"></span> "Your portrait"</figcaption>
       </figure>
       <figure>
@@ -27,35 +28,46 @@ pub view Likeness(portrait: Face, party: Party) {
   </section>
 }
 
-fn summary(portrait: Face, truth: Face) -> Text {
-  steps = steps_between(portrait, truth)
-  if steps == 0 { return "A perfect likeness, down to the last freckle!" }
+fn summary(portrait: Portrait, truth: Face) -> Text {
+  steps = portrait.steps_to(truth)
+  drawn = portrait.drawn()
+  exact = drawn.count(feature => portrait.steps_in(feature, truth) == 0)
+  off = "You were {steps.with_noun("step", "steps")} off"
+  if portrait.has_blanks() {
+    return "{off} on the {drawn.size} features you drew, with {exact} spot on."
+  }
 
-  exact = Feature.all.count(feature => steps_in(feature, portrait, truth) == 0)
-  "You were {steps.with_noun("step", "steps")} off in all, with {exact} of the {Feature.all.size} features spot on."
+  if steps == 0 { return "A perfect likeness, down to the last freckle!" }
+  "{off} in all, with {exact} of the {Feature.all.size} features spot on."
 }
 
 fn along(level: Level) -> F64 { F64(level) / F64(top_level) * 100.0 }
 
-view Scale(feature: Feature, portrait: Face, truth: Face) {
-  live (drawn, real) = (portrait.level(feature), truth.level(feature))
-  live steps = steps_in(feature, portrait, truth)
+view Scale(feature: Feature, portrait: Portrait, truth: Face) {
+  live real = truth.level(feature)
+  live steps = portrait.steps_in(feature, truth)
 
   <li>
     <span class="feature">{feature.label}</span>
     <span class="scale">
       <small>{feature.low}</small>
       <small>{feature.high}</small>
-      <span
-        class="gap"
-        style.left="{along(min(@drawn, @real))}%"
-        style.right="{100.0 - along(max(@drawn, @real))}%"
-      ></span>
-      <span class="mark drawn" style.left="{along(@drawn)}%"></span>
+      if portrait.level(feature) is some(drawn) {
+        <span
+          class="gap"
+          style.left="{along(min(drawn, @real))}%"
+          style.right="{100.0 - along(max(drawn, @real))}%"
+        ></span>
+        <span class="mark drawn" style.left="{along(drawn)}%"></span>
+      }
       <span class="mark true" style.left="{along(@real)}%"></span>
     </span>
-    <span class="miss" class.exact={@steps == 0}>
-      if @steps == 0 { "spot on" } else { "{@steps} off" }
-    </span>
+    if portrait.is_blank(feature) {
+      <span class="miss">"not seen"</span>
+    } else {
+      <span class="miss" class.exact={@steps == 0}>
+        if @steps == 0 { "spot on" } else { "{@steps} off" }
+      </span>
+    }
   </li>
 }

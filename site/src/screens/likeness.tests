@@ -1,5 +1,5 @@
 import test_tabs { css }
-import ../helpers { drawn, ending_for }
+import ../helpers { drawn, ending_for, face_of, portrait_of }
 
 with test_tabs
 
@@ -27,4 +27,12 @@ test "each scale says which way it runs" {
     "cropped to long", "fair to dark", "straight to curly", "narrow to round", "beady to huge",
     "thin to bushy", "button to big", "tiny to wide", "small to large", "none to lots",
   ]
+}
+
+test "the summary covers just what was drawn, and a portrait with blanks is never perfect" {
+  dev = face_of("2001653121")
+  expect summary(portrait_of("2101??????"), dev)
+    == "You were 1 step off on the 4 features you drew, with 3 spot on."
+  expect summary(portrait_of("200???????"), dev)
+    == "You were 0 steps off on the 3 features you drew, with 3 spot on."
 }

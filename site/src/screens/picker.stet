@@ -35,7 +35,7 @@ pub view Picker(book: Sketchbook) {
           aria-label="Pick face {i + 1}"
           on.click={choose(:pick(Offer(i)), event)}
         >
-          <div class="dealt" key={offer}><Sketch face={offer}/></div>
+          <div class="dealt" key={offer}><Sketch portrait={offer}/></div>
           <span class="digit">{i + 1}</span>
         </button>
       }
