@@ -1,6 +1,6 @@
 // The witness's drafts. A draft is never erased or drawn over, so going back to one is exact. Like
 // the variations, this file knows nothing of the party.
-import ./face { Feature, Level, plain_face }
+import ./face { Feature, Level }
 import ./portrait { Portrait, plain_portrait }
 import ./variations { offer_count, planned_rounds, variations }
 
@@ -51,16 +51,10 @@ pub fn Sketchbook.can_go_back(self) -> Bool { @open_at != 0 }
 pub fn Sketchbook.offers(self) -> List<Portrait> {
   // The offers vary the open draft, in its own round.
   claim any seed: Int {
-    result
-      == variations(
-        @drafts[@open_at].portrait.filled_from(plain_face),
-        @drafts[@open_at].round,
-        seed,
-      ).map(face => Portrait(face))
+    result == variations(@drafts[@open_at].portrait, @drafts[@open_at].round, seed)
   }
 
-  variations(@portrait().filled_from(plain_face), @round(), @seed + (@redeals.get(@round()) else 0))
-    .map(face => Portrait(face))
+  variations(@portrait(), @round(), @seed + (@redeals.get(@round()) else 0))
 }
 
 pub fn Sketchbook.apply(edit self, move: Move) {

@@ -1,13 +1,13 @@
-import ./face { steps_between, steps_in }
+import ../helpers { portrait_of }
 
-test "the offers all differ from each other and from the portrait" (portrait: Face, seed: u32) {
+test "the offers all differ from each other and from the portrait" (portrait: Portrait, seed: u32) {
   round = each(0..8)
   offers = variations(portrait, round, seed)
-  expect Set.of(offers + [portrait]).size == 7
+  expect Set.of(offers + [portrait]).size == if has_offers(portrait, round) { 7 } else { 1 }
 }
 
-test "a themed round shows every level of two features, and leaves the rest" (
-  portrait: Face,
+test "a themed round shows every level of what's drawn of two features, and leaves the rest" (
+  portrait: Portrait,
   seed: u32,
 ) {
   round = each(0..5)
@@ -15,7 +15,9 @@ test "a themed round shows every level of two features, and leaves the rest" (
   faces = variations(portrait, round, seed) + [portrait]
   for feature in Feature.all {
     levels = Set.of(faces.map(face => face.level(feature)))
-    expect levels.size == if feature == first or feature == second { 7 } else { 1 }
+    is_asked = (feature == first or feature == second) and not portrait.is_blank(feature)
+    expect levels.size == if is_asked { 7 } else { 1 }
+    expect levels.has(none) == portrait.is_blank(feature)
   }
 }
 
@@ -25,14 +27,29 @@ test "every feature has a themed round" {
   }
 }
 
-test "a whole-face round makes three small changes in each offer" (portrait: Face, seed: u32) {
+fn expect_six_small_changes(portrait: Portrait, seed: Int) {
   offers = variations(portrait, planned_rounds - 1, seed)
+  face = portrait.filled_from(plain_face)
+  expect Set.of(offers).size == 6
   for offer in offers {
-    expect Feature.all.count(feature => steps_in(feature, offer, portrait) > 0) == 3
-    expect steps_between(offer, portrait) <= 6
+    expect offer.blanks() == portrait.blanks()
+    expect Feature.all.count(feature => offer.steps_in(feature, face) > 0) == 3
+    expect Feature.all.all(feature => offer.steps_in(feature, face) <= 2)
   }
 
-  for feature in Feature.all {
-    expect offers.any(offer => steps_in(feature, offer, portrait) > 0)
+  for feature in portrait.drawn() {
+    expect offers.any(offer => offer.steps_in(feature, face) > 0)
   }
+}
+
+test "a whole-face round makes three small changes in each offer" (portrait: Portrait, seed: u32) {
+  expect_six_small_changes(portrait, seed)
+}
+
+// At the end of a scale there are just two small changes, so offers are likeliest to repeat.
+test "there are six different offers however few features are drawn" {
+  count = each(3..=10)
+  portrait =
+    portrait_of(each("0606060606", "1515151515", "3333333333")[..count].pad_end(10, fill: '?'))
+  for seed in 0..300 { expect_six_small_changes(portrait, seed) }
 }
