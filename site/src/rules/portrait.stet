@@ -41,6 +41,24 @@ pub fn Portrait.adjusted(self, feature: Feature, level: Level) -> Portrait {
   Portrait { levels }
 }
 
+// A blank can always be brought back, but the last few features can't be blanked.
+pub fn Portrait.can_switch(self, feature: Feature) -> Bool {
+  claim result == (@is_blank(feature) or Feature.all.count(other => @is_blank(other)) < 7)
+
+  @is_blank(feature) or @levels.count(level => level is not none) > least_drawn
+}
+
+// Blanks a feature that's drawn, or draws a blank one at `level`.
+pub fn Portrait.switched(self, feature: Feature, level: Level) -> Portrait {
+  require @can_switch(feature)
+  claim result.level(feature) == if @is_blank(feature) { some(level) } else { none }
+  claim every other: Feature { other == feature or result.level(other) == @level(other) }
+
+  var levels = @levels
+  levels[Int(feature)] = if @is_blank(feature) { some(level) } else { none }
+  Portrait { levels }
+}
+
 // Returns the portrait with each blank as it is in `other`.
 pub fn Portrait.filled_from(self, other: Face) -> Face {
   claim every feature: Feature {

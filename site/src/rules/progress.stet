@@ -1,7 +1,7 @@
 // Whether the portrait got better or worse as the witness worked on it.
 import ./face { Face, plain_face, steps_between }
 import ./portrait { Portrait }
-import ./sketchbook { Sketchbook }
+import ./sketchbook { Origin, Sketchbook }
 
 // A gain is a number of steps toward the thief, so a negative one is a loss. Only the changes that
 // led to the open draft count, and not those that the witness went back on.
@@ -9,6 +9,7 @@ pub data Progress {
   steps_off: List<Int>,
   picking_gain: Int,
   fiddling_gain: Int,
+  blanking_gain: Int,
   adjustments: Int,
   best: Size,
 }
@@ -20,8 +21,18 @@ fn charted_steps(portrait: Portrait, truth: Face) -> Int {
   steps_between(portrait.filled_from(plain_face), truth)
 }
 
-// These two go over the adjustments that led to draft `at`, and add up their gains or count them.
-spec fn gained_by_adjusting(book: Sketchbook, truth: Face, at: Size) -> Int {
+type Way = picking | fiddling | blanking
+
+spec fn way_of(origin: Origin) -> Way {
+  match origin {
+    :adjusted(_) => :fiddling
+    :switched(_) => :blanking
+    else => :picking
+  }
+}
+
+// These two go over the changes that led to draft `at`, and add up their gains or count them.
+spec fn gained_by(way: Way, book: Sketchbook, truth: Face, at: Size) -> Int {
   require at < book.drafts.size
   decreases at
 
@@ -29,8 +40,7 @@ spec fn gained_by_adjusting(book: Sketchbook, truth: Face, at: Size) -> Int {
   draft = book.drafts[at]
   gain =
     charted_steps(book.drafts[draft.parent].portrait, truth) - charted_steps(draft.portrait, truth)
-  gained_by_adjusting(book, truth, draft.parent)
-    + if draft.origin is :adjusted(_) { gain } else { 0 }
+  gained_by(way, book, truth, draft.parent) + if way_of(draft.origin) == way { gain } else { 0 }
 }
 
 spec fn adjustments_behind(book: Sketchbook, at: Size) -> Int {
@@ -45,14 +55,17 @@ spec fn adjustments_behind(book: Sketchbook, at: Size) -> Int {
 pub fn progress_of(book: Sketchbook, truth: Face) -> Progress {
   claim result.steps_off == book.drafts.map(draft => charted_steps(draft.portrait, truth))
 
-  // Between them, picking and fiddling account for the whole journey.
-  claim result.picking_gain + result.fiddling_gain
+  // Between them, picking, fiddling and blanks account for the whole journey.
+  claim result.picking_gain + result.fiddling_gain + result.blanking_gain
     == result.steps_off[0] - result.steps_off[book.open_at]
   claim if result.adjustments == 0 { result.fiddling_gain == 0 }
 
   // Fiddling is credited with the adjustments that led to the open draft, and with nothing else.
-  claim result.fiddling_gain == gained_by_adjusting(book, truth, book.open_at)
+  claim result.fiddling_gain == gained_by(:fiddling, book, truth, book.open_at)
   claim result.adjustments == adjustments_behind(book, book.open_at)
+
+  // Blanks are credited with the switches that led to it, on or off.
+  claim result.blanking_gain == gained_by(:blanking, book, truth, book.open_at)
 
   // No draft beats the best, and the open draft is the best unless another really is better.
   claim result.best < book.drafts.size
@@ -61,12 +74,15 @@ pub fn progress_of(book: Sketchbook, truth: Face) -> Progress {
     or result.steps_off[result.best] < result.steps_off[book.open_at]
 
   steps_off = book.drafts.map(draft => charted_steps(draft.portrait, truth))
-  var picking_gain = 0, fiddling_gain = 0, adjustments = 0
+  var picking_gain = 0, fiddling_gain = 0, blanking_gain = 0, adjustments = 0
   var at = book.open_at
   while at != 0 {
-    invariant picking_gain + fiddling_gain == steps_off[at] - steps_off[book.open_at]
-    invariant fiddling_gain + gained_by_adjusting(book, truth, at)
-      == gained_by_adjusting(book, truth, book.open_at)
+    invariant picking_gain + fiddling_gain + blanking_gain
+      == steps_off[at] - steps_off[book.open_at]
+    invariant fiddling_gain + gained_by(:fiddling, book, truth, at)
+      == gained_by(:fiddling, book, truth, book.open_at)
+    invariant blanking_gain + gained_by(:blanking, book, truth, at)
+      == gained_by(:blanking, book, truth, book.open_at)
     invariant adjustments + adjustments_behind(book, at) == adjustments_behind(book, book.open_at)
 
     draft = book.drafts[at]
@@ -74,6 +90,8 @@ pub fn progress_of(book: Sketchbook, truth: Face) -> Progress {
     if draft.origin is :adjusted(_) {
       fiddling_gain += gain
       adjustments += 1
+    } else if draft.origin is :switched(_) {
+      blanking_gain += gain
     } else {
       picking_gain += gain
     }
@@ -82,7 +100,7 @@ pub fn progress_of(book: Sketchbook, truth: Face) -> Progress {
   }
 
   best = lowest(steps_off, book.open_at)
-  Progress { steps_off, picking_gain, fiddling_gain, adjustments, best }
+  Progress { steps_off, picking_gain, fiddling_gain, blanking_gain, adjustments, best }
 }
 
 // Returns the place of the lowest number. A tie goes to `favorite`, and then to the earliest.

@@ -15,6 +15,7 @@ test "an adjustment that was gone back on is charted, but isn't counted" {
     steps_off: [5, 2, 0, 3],
     picking_gain: 0,
     fiddling_gain: 2,
+    blanking_gain: 0,
     adjustments: 2,
     best: 2,
   }
@@ -34,4 +35,19 @@ test "a draft that only equals the one handed in isn't called better" {
   book = book_after([:adjust(:nose, 5), :adjust(:nose, 4), :adjust(:ears, 2)])
   expect progress_of(book, thief).steps_off == [5, 3, 4, 3]
   expect progress_of(book, thief).best == 3
+}
+
+test "a blank is charted as level 3, and only the switches that were kept are credited" {
+  book = book_after([
+    :adjust(:nose, 6), :adjust(:eyes, 4), :switch(:eyes), :switch(:nose), :switch(:nose), :go_back,
+  ])
+
+  expect progress_of(book, thief) == Progress {
+    steps_off: [5, 2, 3, 2, 5, 2],
+    picking_gain: 0,
+    fiddling_gain: 2,
+    blanking_gain: -2,
+    adjustments: 2,
+    best: 1,
+  }
 }

@@ -1,14 +1,15 @@
 // The witness's drafts. A draft is never erased or drawn over, so going back to one is exact. Like
 // the variations, this file knows nothing of the party.
-import ./face { Feature, Level }
+import ./face { Face, Feature, Level, plain_face }
 import ./portrait { Portrait, plain_portrait }
-import ./variations { offer_count, planned_rounds, variations }
+import ./variations { has_offers, offer_count, planned_rounds, variations }
 
 // How a draft came about.
-pub type Origin = blank | picked | adjusted(Feature)
+pub type Origin = start | picked | adjusted(Feature) | switched(Feature)
 
 // `parent` is the draft that this one was made from, and `round` counts the picks that led to it.
-pub data Draft { portrait: Portrait, origin: Origin, parent: Size, round: Int }
+// `last_drawn` has the level that each feature had most recently, which a blank comes back at.
+pub data Draft { portrait: Portrait, last_drawn: Face, origin: Origin, parent: Size, round: Int }
 
 pub type Offer = Int where 0 <= it < offer_count
 
@@ -17,6 +18,7 @@ pub type Move =
   | keep_mine
   | deal_again
   | adjust(Feature, Level)
+  | switch(Feature)
   | turn_to(draft: Size)
   | go_back
 
@@ -31,8 +33,18 @@ pub type Sketchbook {
   claim @open_at < @drafts.size
   claim @drafts[0] == first_draft
   claim every i in 1..@drafts.size { @drafts[i].parent < i }
+  claim every draft in @drafts {
+    draft.parent < @drafts.size
+      and draft.last_drawn == draft.portrait.filled_from(@drafts[draft.parent].last_drawn)
+  }
 
-const first_draft = Draft { portrait: plain_portrait, origin: :blank, parent: 0, round: 0 }
+const first_draft = Draft {
+  portrait: plain_portrait,
+  last_drawn: plain_face,
+  origin: :start,
+  parent: 0,
+  round: 0,
+}
 
 pub fn Sketchbook.new(seed: u32) -> Sketchbook {
   claim result.drafts.size == 1 and result.portrait() == plain_portrait
@@ -47,6 +59,8 @@ pub fn Sketchbook.round(self) -> Int { @drafts[@open_at].round }
 pub fn Sketchbook.has_done_rounds(self) -> Bool { @round() >= planned_rounds }
 
 pub fn Sketchbook.can_go_back(self) -> Bool { @open_at != 0 }
+
+pub fn Sketchbook.has_offers(self) -> Bool { has_offers(@portrait(), @round()) }
 
 pub fn Sketchbook.offers(self) -> List<Portrait> {
   // The offers vary the open draft, in its own round.
@@ -65,8 +79,10 @@ pub fn Sketchbook.apply(edit self, move: Move) {
   claim every i, draft in before.drafts { @drafts[i] == draft }
 
   claim @portrait() == match move {
-    :pick(offer) => before.offers()[offer]
-    :keep_mine | :deal_again => before.portrait()
+    :pick(offer) if before.has_offers() => before.offers()[offer]
+    :switch(feature) if before.portrait().can_switch(feature) =>
+      before.portrait().switched(feature, before.drafts[before.open_at].last_drawn.level(feature))
+    :pick(_) | :switch(_) | :keep_mine | :deal_again => before.portrait()
     :adjust(feature, level) => before.portrait().adjusted(feature, level)
     :turn_to(draft) if draft < before.drafts.size => before.drafts[draft].portrait
     :turn_to(_) => before.portrait()
@@ -76,12 +92,13 @@ pub fn Sketchbook.apply(edit self, move: Move) {
   // A change adds one draft, which records where it came from and how. Other moves add none.
   claim @drafts.size == before.drafts.size + if makes_a_draft(before, move) { 1 } else { 0 }
   claim if makes_a_draft(before, move) {
-    @drafts[@open_at].parent == before.open_at
-      and if move is :adjust(feature, _) {
+    @drafts[@open_at].parent == before.open_at and match move {
+      :adjust(feature, _) =>
         @drafts[@open_at].origin == :adjusted(feature) and @round() == before.round()
-      } else {
-        @drafts[@open_at].origin == :picked and @round() == before.round() + 1
-      }
+      :switch(feature) =>
+        @drafts[@open_at].origin == :switched(feature) and @round() == before.round()
+      else => @drafts[@open_at].origin == :picked and @round() == before.round() + 1
+    }
   }
 
   claim @open_at == match move {
@@ -91,12 +108,16 @@ pub fn Sketchbook.apply(edit self, move: Move) {
   }
 
   match move {
-    :pick(offer) => @add(@offers()[offer], :picked, @round() + 1)
+    :pick(offer) => if @has_offers() { @add(@offers()[offer], :picked, @round() + 1) }
     :keep_mine => @add(@portrait(), :picked, @round() + 1)
-    :deal_again => @redeals.get_or_insert(@round(), 0) += 1
+    :deal_again => if @has_offers() { @redeals.get_or_insert(@round(), 0) += 1 }
     :adjust(feature, level) => {
       adjusted = @portrait().adjusted(feature, level)
       if adjusted != @portrait() { @add(adjusted, :adjusted(feature), @round()) }
+    }
+    :switch(feature) => if @portrait().can_switch(feature) {
+      level = @drafts[@open_at].last_drawn.level(feature)
+      @add(@portrait().switched(feature, level), :switched(feature), @round())
     }
     :turn_to(draft) => if draft < @drafts.size { @open_at = draft }
     :go_back => @open_at = @drafts[@open_at].parent
@@ -105,14 +126,17 @@ pub fn Sketchbook.apply(edit self, move: Move) {
 
 spec fn makes_a_draft(book: Sketchbook, move: Move) -> Bool {
   match move {
-    :pick(_) | :keep_mine => true
+    :pick(_) => book.has_offers()
+    :keep_mine => true
+    :switch(feature) => book.portrait().can_switch(feature)
     :adjust(feature, level) => book.portrait().level(feature) is some(drawn) and drawn != level
     else => false
   }
 }
 
 fn Sketchbook.add(edit self, take portrait: Portrait, origin: Origin, round: Int) {
-  @drafts.push(Draft { portrait, origin, parent: @open_at, round })
+  last_drawn = portrait.filled_from(@drafts[@open_at].last_drawn)
+  @drafts.push(Draft { portrait, last_drawn, origin, parent: @open_at, round })
   @open_at = @drafts.size - 1
 }
 
@@ -145,8 +169,8 @@ pub fn Sketchbook.after(self, move: Move) -> Sketchbook {
   next
 }
 
-// Going back straight after a pick, "Mine is closer" or an adjustment returns to the same draft,
-// with the same portrait, round and six faces on offer.
+// Going back straight after a pick, "Mine is closer", an adjustment or a switch returns to the same
+// draft, with the same portrait, round and faces on offer.
 pub proof fn going_back_undoes_a_change(book: Sketchbook, move: Move) {
   spec changed = book.after(move)
   spec restored = changed.after(:go_back)
@@ -156,4 +180,18 @@ pub proof fn going_back_undoes_a_change(book: Sketchbook, move: Move) {
       and restored.round() == book.round()
       and restored.offers() == book.offers()
   }
+}
+
+// A blank comes back at the level that it had, whatever else was changed while it was blank.
+pub proof fn switching_twice_brings_a_level_back(
+  book: Sketchbook,
+  feature: Feature,
+  between: Move,
+) {
+  require not book.portrait().is_blank(feature) and book.portrait().can_switch(feature)
+  require between is not :go_back | :turn_to(_) and between != :switch(feature)
+
+  spec blanked = book.after(:switch(feature)).after(between)
+  claim blanked.portrait().is_blank(feature)
+  claim blanked.after(:switch(feature)).portrait().level(feature) == book.portrait().level(feature)
 }

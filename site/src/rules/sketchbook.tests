@@ -1,3 +1,5 @@
+import ../helpers { portrait_of }
+
 fn book_after(moves: [Move]) -> Sketchbook {
   var book = Sketchbook(1)
   for move in moves { book.apply(move) }
@@ -50,4 +52,29 @@ test "going back after keeping mine returns to the round before, and its offers"
   restored = book_after([:pick(2), :deal_again, :keep_mine, :go_back])
   expect (restored.open_at, restored.round()) == (1, 1)
   expect restored.offers() == before.offers()
+}
+
+test "a blank keeps its level through picks and adjustments, on each branch" {
+  var book =
+    book_after([:adjust(:nose, 6), :switch(:nose), :pick(0), :adjust(:nose, 1), :keep_mine])
+  expect book.portrait().blanks() == [:nose] and (book.drafts.size, book.round()) == (5, 2)
+  for move in [Move.turn_to(0), :adjust(:nose, 0), :switch(:nose), :turn_to(4), :switch(:nose)] {
+    book.apply(move)
+  }
+
+  expect book.portrait().level(:nose) == some(6)
+  book.apply(:turn_to(6))
+  book.apply(:switch(:nose))
+  expect book.portrait() == portrait_of("3333330333") and book.round() == 0
+}
+
+test "an eighth blank is refused" {
+  book = book_after(Feature.all.map(feature => Move.switch(feature)))
+  expect book.portrait() == portrait_of("???????333") and book.drafts.size == 8
+}
+
+test "a round with no offers has nothing to pick or to deal again" {
+  blanked: List<Move> = [:switch(:hair_length), :switch(:hair_color)]
+  expect book_after(blanked).offers() == []
+  expect book_after(blanked + [:pick(0), :deal_again]) == book_after(blanked)
 }
