@@ -6,6 +6,7 @@
 :root {
   --ink: #3a2a3c;
   --soft-ink: #6d5b6c;
+  --pencil: #76839b;
   --paper: #fffdf6;
   --cream: #fff4e0;
   --frosting: #ff9cc0;

@@ -1,6 +1,7 @@
 import router
 import site
 import widgets/dialog
+import ./art/pencil { Hatching }
 import ./keys
 import ./play
 import ./rules/game
@@ -44,6 +45,7 @@ view Page() {
         some(:handed_in(game)) => <Ending game={game}/>
       }
     </main>
+    <Hatching/>
     <dialog.ConfirmDialog/>
   </div>
 }

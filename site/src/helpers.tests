@@ -39,34 +39,56 @@ const fair_to_dark: List<Text> = [
   "#fdf0bd", "#f7cf55", "#eb9a33", "#cd5f28", "#96482a", "#613a2b", "#322b3b",
 ]
 
-// Reads back the one face that's drawn inside `selector`, by measuring its parts. The sizes are
-// written out here, from each scale's low word to its high one, and share nothing with the artist.
+// Reads back the one face that's drawn inside `selector`, by measuring its parts. A feature is a
+// blank if it has its pencil marks.
 pub fn drawn(tab: BrowserTab, selector: Str) -> Text {
   figure = "{selector} .figure"
-  hair_end = numbers_in(tab, "{figure} .hair", "d")[1]
-  strand_bend = -numbers_in(tab, "{figure} .hairline + .strands", "d")[2]
-  head_width = -numbers_in(tab, "{figure} .head", "d")[0]
-  eye_radius = numbers_in(tab, "{figure} .right .eye", "ry")[0]
-  brow_thickness = numbers_in(tab, "{figure} .right .brow", "stroke-width")[0]
-  nose_radius = numbers_in(tab, "{figure} .nose", "d")[2]
-  mouth_width = -numbers_in(tab, "{figure} .mouth", "d")[0]
-  ear_radius = numbers_in(tab, "{figure} .right .ear", "ry")[0]
-  freckles = numbers_in(tab, "{figure} .right .freckles", "d").size / 3
+  has_pencil = tab.count(css("{figure} .pencil")) > 0
+  Feature.all
+    .map(feature => {
+      is_blank = if feature == :hair_color {
+        tab.count(css("{figure}.uncolored")) == 1
+      } else {
+        has_pencil and tab.count(css("{figure} .no-{feature.name}")) > 0
+      }
 
-  [
-    level_at(hair_end, [-28.0, 16.0, 54.0, 68.0, 85.0, 101.0, 118.0]),
-    paint_at(tab, figure, "hair", fair_to_dark),
-    level_at(strand_bend, [0.0, 2.2, 4.3, 6.5, 8.7, 10.8, 13.0]),
-    level_at(head_width, [47.0, 51.5, 56.0, 60.5, 65.0, 69.5, 74.0]),
-    level_at(eye_radius, [4.5, 6.4, 8.3, 10.3, 12.2, 14.1, 16.0]),
-    level_at(brow_thickness, [1.4, 3.0, 4.6, 6.2, 7.8, 9.4, 11.0]),
-    level_at(nose_radius, [3.5, 5.6, 7.7, 9.8, 11.8, 13.9, 16.0]),
-    level_at(mouth_width, [7.0, 11.2, 15.3, 19.5, 23.7, 27.8, 32.0]),
-    level_at(ear_radius, [7.0, 9.7, 12.3, 15.0, 17.7, 20.3, 23.0]),
-    level_at(F64(freckles), [0.0, 1.0, 3.0, 5.0, 8.0, 11.0, 14.0]),
-  ]
-    .map(level => "{level}")
+      if is_blank { "?" } else { "{measured(tab, figure, feature)}" }
+    })
     .join("")
+}
+
+// The sizes are written out here, from each scale's low word to its high one, and share nothing
+// with the artist.
+fn measured(tab: BrowserTab, figure: Str, feature: Feature) -> Int {
+  match feature {
+    :hair_length => level_at(numbers_in(tab, "{figure} .hair", "d")[1], [
+      -28.0, 16.0, 54.0, 68.0, 85.0, 101.0, 118.0,
+    ])
+    :hair_color => paint_at(tab, figure, "hair", fair_to_dark)
+    :curls => level_at(-numbers_in(tab, "{figure} .hairline + .strands", "d")[2], [
+      0.0, 2.2, 4.3, 6.5, 8.7, 10.8, 13.0,
+    ])
+    :head => level_at(-numbers_in(tab, "{figure} .head", "d")[0], [
+      47.0, 51.5, 56.0, 60.5, 65.0, 69.5, 74.0,
+    ])
+    :eyes => level_at(numbers_in(tab, "{figure} .right .eye", "ry")[0], [
+      4.5, 6.4, 8.3, 10.3, 12.2, 14.1, 16.0,
+    ])
+    :eyebrows => level_at(numbers_in(tab, "{figure} .right .brow", "stroke-width")[0], [
+      1.4, 3.0, 4.6, 6.2, 7.8, 9.4, 11.0,
+    ])
+    :nose =>
+      level_at(numbers_in(tab, "{figure} .nose", "d")[2], [3.5, 5.6, 7.7, 9.8, 11.8, 13.9, 16.0])
+    :mouth => level_at(-numbers_in(tab, "{figure} .mouth", "d")[0], [
+      7.0, 11.2, 15.3, 19.5, 23.7, 27.8, 32.0,
+    ])
+    :ears => level_at(numbers_in(tab, "{figure} .right .ear", "ry")[0], [
+      7.0, 9.7, 12.3, 15.0, 17.7, 20.3, 23.0,
+    ])
+    :freckles => level_at(F64(numbers_in(tab, "{figure} .right .freckles", "d").size / 3), [
+      0.0, 1.0, 3.0, 5.0, 8.0, 11.0, 14.0,
+    ])
+  }
 }
 
 const skins: List<Text> = ["#ffdfc6", "#f6c7a1", "#e3ab7b", "#c98d5f", "#ad7350"]

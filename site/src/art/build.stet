@@ -64,13 +64,21 @@ pub fn Build.volume(self) -> F64 { @cut.volume + 3.0 * @curl }
 fn Build.temple_width(self) -> F64 { @head_width * (1.0 + (@cut.temple + 20.0) / 160.0) }
 
 // The hair behind the head is round on top, and flares out to where it's cut.
-pub fn Build.hair(self) -> Text {
+pub fn Build.hair(self) -> Text { scalloped(spaced(@hair_edge(), @curl_size()), @curl) + " Z" }
+
+// Just the round part, from temple to temple, for hair whose length isn't known.
+pub fn Build.hair_top(self) -> Text {
+  scalloped(spaced(@hair_edge()[90..271], @curl_size()), @curl)
+}
+
+// A point for each degree, clockwise from the bottom.
+fn Build.hair_edge(self) -> List<Point> {
   (temple, drop) = (@cut.temple, @cut.end - @cut.temple)
   (side, top) = (@temple_width() + @volume(), @crown - @volume())
 
   // A round face leaves less of the frame for the hair to flare into.
   room = (87.0 - @head_width) / 40.0
-  line = List.filled_by(361, i => {
+  List.filled_by(361, i => {
     angle = pi / 2.0 + 2.0 * pi * F64(i) / 360.0
     (across, down) = (angle.cos(), angle.sin())
     if down <= 0.0 {
@@ -81,8 +89,6 @@ pub fn Build.hair(self) -> Text {
       Point { x, y: temple + down * drop }
     }
   })
-
-  scalloped(spaced(line, @curl_size()), @curl) + " Z"
 }
 
 fn squared_off(x: F64) -> F64 {

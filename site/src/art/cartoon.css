@@ -6,6 +6,13 @@
 .hair { fill: var(--hair); }
 .fringe { fill: var(--hair); stroke: none; }
 .strands { stroke: color-mix(in srgb, var(--hair) 55%, #8c6a5a); stroke-width: 2; filter: brightness(0.8); }
+.uncolored { --hair: var(--pencil); }
+.uncolored :is(.hair, .fringe) { fill: url(#hatching); }
+.uncolored .strands { stroke: var(--ink); }
+
+/* Without curls the hair has no inked edge, just a strip of paper for the pencil to run along. */
+.unedged :is(.hair, .hairline) { stroke: var(--skin); stroke-width: 5; }
+
 .skin { fill: var(--skin); }
 .shirt { fill: var(--shirt); }
 .crease { stroke-width: 1.8; opacity: 0.55; }

@@ -1,8 +1,9 @@
 // Draws a face, either as the witness's crayon sketch or as a guest in full color.
-import ../rules/face { Face, plain_face }
+import ../rules/face { Face, Feature, plain_face }
 import ../rules/party { Coloring, cloth_count, skin_count }
 import ../rules/portrait { Portrait }
 import ./build { Build, freckles }
+import ./pencil
 
 const hair_colors: [Literal; 7] = [
   "#fdf0bd", "#f7cf55", "#eb9a33", "#cd5f28", "#96482a", "#613a2b", "#322b3b",
@@ -14,9 +15,13 @@ const cloth_colors: [Literal; cloth_count] = [
   "#ef6f91", "#3fb0a5", "#f4b63f", "#6f8fe8", "#9d74d6", "#7fbf5a", "#f0794f", "#58bde6",
 ]
 
+// The other parts need something to hang on, so a blank is laid out as it is on this face. Any
+// waves would pass for a level of curls.
+const stand_in = plain_face.adjusted(:curls, 0)
+
 pub view Sketch(portrait: Portrait, label: Str? = none) {
   <Frame label={label} top={-104} bottom={120}>
-    <Figure face={portrait.filled_from(plain_face)} coloring={none}/>
+    <Figure face={portrait.filled_from(stand_in)} coloring={none} blanks={portrait.blanks()}/>
   </Frame>
 }
 
@@ -45,38 +50,68 @@ view Frame(label: Str?, top: Int, bottom: Int, children: view()) {
 }
 
 // A figure with no coloring is a sketch, whose skin and shirt are bare paper.
-pub view Figure(face: Face, coloring: Coloring?, has_frosting: Bool = false) {
+pub view Figure(
+  face: Face,
+  coloring: Coloring?,
+  has_frosting: Bool = false,
+  blanks: [Feature] = [],
+) {
   live build = Build(face)
 
   <g
     class="figure"
     class.sketched={coloring is none}
-    style.--hair={hair_colors[face.level(:hair_color)]}
+    class.uncolored={blanks.has(:hair_color)}
+    class.unedged={blanks.has(:curls)}
+    style.--hair={if blanks.has(:hair_color) { none } else { hair_colors[face.level(:hair_color)] }}
     style.--skin={coloring.map(it => skin_colors[it.skin])}
     style.--shirt={coloring.map(it => cloth_colors[it.shirt])}
   >
-    <path class="hair" d={@build.hair()}/>
-    <path class="strands" d={@build.side_strands()}/>
+    hair = if blanks.has(:hair_length) { @build.hair_top() } else { @build.hair() }
+    <path class="hair" d={hair}/>
+    if blanks.has(:curls) { <pencil.Edge path={hair}/> }
+    if blanks.has(:hair_length) {
+      <Mirrored><pencil.LooseEnds build={@build}/></Mirrored>
+    } else if not blanks.has(:curls) {
+      <path class="strands" d={@build.side_strands()}/>
+    }
     <path class="shirt" d="M -62 260 L -58 130 Q -56 90 -15 86 H 15 Q 56 90 58 130 L 62 260 Z"/>
     <path class="skin" d="M -15 60 V 87 Q 0 103 15 87 V 60"/>
-    <Mirrored><Ear build={@build}/></Mirrored>
-    <path class="skin head" d={@build.head()}/>
+    <Mirrored>
+      if blanks.has(:ears) { <pencil.Ear build={@build}/> } else { <Ear build={@build}/> }
+    </Mirrored>
+    if blanks.has(:head) {
+      <pencil.Head build={@build}/>
+    } else {
+      <path class="skin head" d={@build.head()}/>
+    }
     <path class="fringe" d={@build.fringe()}/>
     <path class="hairline" d={@build.hairline()}/>
-    <path class="strands" d={@build.top_strands()}/>
+    if blanks.has(:curls) {
+      <pencil.Curls build={@build}/>
+    } else {
+      <path class="strands" d={@build.top_strands()}/>
+    }
     <Mirrored>
       <g transform="translate({@build.eye_x * 1.35} 27) scale({@build.head_width / 60.0} 1)">
-        <ellipse class="blush" cx="2" cy="3" rx="12" ry="8"/>
-        <path class="freckles" d={freckles(face)}/>
+        if blanks.has(:freckles) {
+          <pencil.Cheek/>
+        } else {
+          <ellipse class="blush" cx="2" cy="3" rx="12" ry="8"/>
+          <path class="freckles" d={freckles(face)}/>
+        }
       </g>
-      <Eye build={@build}/>
+      <g transform="translate({@build.eye_x} 0)">
+        if blanks.has(:eyes) { <pencil.Eye/> } else { <Eye radius={@build.eye_radius}/> }
+        if blanks.has(:eyebrows) { <pencil.Brow build={@build}/> } else { <Brow build={@build}/> }
+      </g>
     </Mirrored>
     if has_frosting {
       <Frosting build={@build}/>
       <Loot/>
     }
-    <Mouth build={@build}/>
-    <Nose radius={@build.nose_radius}/>
+    if blanks.has(:mouth) { <pencil.Mouth build={@build}/> } else { <Mouth build={@build}/> }
+    if blanks.has(:nose) { <pencil.Nose/> } else { <Nose radius={@build.nose_radius}/> }
   </g>
 }
 
@@ -97,16 +132,16 @@ view Ear(build: Build) {
   </g>
 }
 
-view Eye(build: Build) {
-  live radius = build.eye_radius
-  live brow_y = -@radius - 4.0 - build.brow_thickness / 2.0
+view Eye(radius: F64) {
+  <ellipse class="eye" rx={radius * 0.92} ry={radius}/>
+  <circle class="pupil" cx={-radius * 0.08} r={1.4 + radius * 0.52}/>
+  <circle class="glint" cx={radius * 0.1} cy={-radius * 0.26} r={radius * 0.2}/>
+}
 
-  <g transform="translate({build.eye_x} 0)">
-    <ellipse class="eye" rx={@radius * 0.92} ry={@radius}/>
-    <circle class="pupil" cx={-@radius * 0.08} r={1.4 + @radius * 0.52}/>
-    <circle class="glint" cx={@radius * 0.1} cy={-@radius * 0.26} r={@radius * 0.2}/>
-    <path class="brow" stroke-width={build.brow_thickness} d="M -9 {@brow_y} q 10 -6 21 1"/>
-  </g>
+view Brow(build: Build) {
+  live brow_y = -build.eye_radius - 4.0 - build.brow_thickness / 2.0
+
+  <path class="brow" stroke-width={build.brow_thickness} d="M -9 {@brow_y} q 10 -6 21 1"/>
 }
 
 view Nose(radius: F64) {

@@ -59,7 +59,7 @@ test "more freckles can be seen at each step" {
 
 // How much of the plain face's picture a step has to change. These are about three quarters of what
 // the drawing does, so a part that's missing, faint or stuck at one size falls short.
-table least_percent(feature: Feature) -> F64 {
+pub table least_percent(feature: Feature) -> F64 {
   :hair_length => 2.0
   :hair_color  => 10.0
   :curls       => 4.0

@@ -42,7 +42,7 @@ view Card(entry: Entry) {
     <strong>"{@party.name(@party.thief)} {@fate}"</strong>
     <small>
       "{entry.difficulty.label} · {@steps.with_noun("step", "steps")} off"
-      if @blanks > 0 { " · {@blanks} blank" }
+      if @blanks > 0 { " · " <span class="blanks">"{@blanks} blank"</span> }
     </small>
   </li>
 }

@@ -1,6 +1,6 @@
 import json
 import test_tabs { BrowserTab, css, open_blank_tab, open_tab, wait }
-import ../helpers { digits, draw, drawn, ending_for, hand_in, start_sketching }
+import ../helpers { digits, draw, drawn, ending_for, hand_in, portrait_of, start_sketching }
 import ../rules/casebook { Casebook }
 import ../rules/face { plain_face }
 import ../rules/party { Difficulty, Party }
@@ -192,4 +192,20 @@ test "a damaged link hides nothing" {
   tab = open_tab(each("/?case=7", "/?level=rookie", "/?case=7&level=rookie."))
   tab.store(:local, "casebook", saved_text(shelf))
   expect_cards(tab, shelf, _ => false)
+}
+
+test "a card shows its portrait's blanks and counts them" {
+  tab = open_tab("/")
+  texts = ["2102??????", "????653121", "200165?121", "2102114455"]
+  recent = texts.map(text => Entry(7, :rookie, portrait_of(text)))
+  tab.store(:local, "casebook", json.encode(Casebook { played: 4, recent }))
+  for i, text in texts {
+    expect drawn(tab, ".gallery li:nth-child({i + 1}) svg:first-child") == text
+  }
+
+  expect cards(tab) == ["Dev was caught", "Dev was caught", "Dev was caught", "Dev got away"]
+  expect tab.texts(css(".gallery li small")) == [
+    "Rookie · 2 steps off · 6 blank", "Rookie · 0 steps off · 4 blank",
+    "Rookie · 0 steps off · 1 blank", "Rookie · 22 steps off",
+  ]
 }

@@ -1,0 +1,75 @@
+// A blank has to look like no level, and has to leave the other features readable.
+import test_tabs
+import ../helpers { portrait_of }
+import ../rules/face { Feature }
+import ./camera { Picture, Screenshots }
+import ./easel { least_percent }
+import ./sheets { portraits }
+
+with test_tabs, Screenshots = process("screenshots.mjs")
+
+fn replaced(text: Str, feature: Feature, mark: Str) -> Text {
+  "{text[..Int(feature)]}{mark}{text[Int(feature) + 1..]}"
+}
+
+fn scale_in(text: Str, feature: Feature) -> List<Text> {
+  List.filled_by(7, level => replaced(text, feature, "{level}"))
+}
+
+// The pencil is a cool gray, and every ink and crayon is warm or purple.
+fn pencil_in(picture: Picture) -> Int {
+  picture.colors.count(it => it.b >= it.r + 20 and it.g > it.r)
+}
+
+// Half a percent is about two steps of the nose.
+test "a blank is painted in pencil, and unlike every level" {
+  set_time_limit(180s)
+  base = each("3333333333", "6666666666", "0000000000")
+  texts = Feature.all.flat_map(feature => [replaced(base, feature, "?")] + scale_in(base, feature))
+  for at, row in portraits(texts.map(portrait_of), 5, 224).chunks(8) {
+    (blank, levels) = (row[0], row[1..])
+    is_pencil = pencil_in(blank) >= 50 and levels.all(level => pencil_in(level) == 0)
+    is_unlike = levels.all(level => level.percent_changed(blank) >= 0.5)
+    expect (texts[8 * at], is_pencil, is_unlike) == (texts[8 * at], true, true)
+  }
+}
+
+// Returns the portraits that look too like the one a step below them on a feature's scale.
+fn faint_steps(
+  bases: [Text],
+  feature: Feature,
+  percent: F64,
+  pixel_ratio: Int,
+  size: Int,
+) -> List<Text> {
+  texts = bases.flat_map(base => scale_in(base, feature))
+  pictures = portraits(texts.map(portrait_of), pixel_ratio, size)
+  var faint = List<Text>()
+  for i, text in texts {
+    if i % 7 > 0 and pictures[i].percent_changed(pictures[i - 1]) < percent { faint.push(text) }
+  }
+
+  faint
+}
+
+test "no blank hides a step of another feature" {
+  set_time_limit(180s)
+  feature = each(Feature.all)
+  others = Feature.all.filter(other => other != feature)
+  bases = others.map(other => replaced("3333333333", other, "?"))
+    + ["???????333", "333???????", "?3?3?3????"]
+
+  // Hair of no length is just a cap, which has about half of the plain face's color to change.
+  percent = if feature == :hair_color { 5.0 } else { least_percent(feature) }
+  expect faint_steps(bases, feature, percent, 3, 224) == []
+}
+
+// This is the measure that colored hair is held to in hair.tests.
+test "every step of length is plain in a small sketch of hair with no color or no curls" {
+  set_time_limit(180s)
+  color_and_curls = each("??", "?0", "?3", "?6", "0?", "6?")
+  bases = ["0", "3", "6", "?"].flat_map(
+    head => ["0", "6", "?"].map(ears => "0{color_and_curls}{head}3333{ears}3")
+  )
+  expect faint_steps(bases, :hair_length, 3.0, 1, 75) == []
+}
