@@ -1,5 +1,8 @@
 import test_tabs { BoundingBox, BrowserTab, css, open_tab, wait }
-import ./helpers { hand_in, start_sketching }
+import ./helpers { draw, hand_in, start_sketching }
+
+// These seven blanks have the longest names.
+const longest_list = "????0?1?5?"
 
 test "the first screen sets the scene" with test_tabs {
   expect open_tab("/").texts(css("h1")) == ["Sketch the Cake Thief"]
@@ -16,6 +19,8 @@ test "every screen fits a small phone" with test_tabs {
   wait(6s)
   expect fits(tab)
   for _ in 0..6 { tab.click("Pick face 1") }
+  expect fits(tab)
+  if each(false, true) { draw(tab, longest_list) }
   expect fits(tab)
   tab.click("Show Dot")
   tab.click("Skip to the answer")
@@ -41,7 +46,16 @@ test "a reload asks before it throws the drafts away" with test_tabs {
   expect tab.browser_messages() == ["Leave site?"]
 }
 
-type Place = first_screen | door | bare_desk | sliders | gave_up | verdict | reports | casebook
+type Place =
+  | first_screen
+  | door
+  | bare_desk
+  | sliders
+  | blanks
+  | gave_up
+  | verdict
+  | reports
+  | casebook
 
 // Plays a case as far as one place.
 fn reach(place: Place) -> BrowserTab {
@@ -55,6 +69,11 @@ fn reach(place: Place) -> BrowserTab {
   if place == :bare_desk { return tab }
   for _ in 0..6 { tab.press("1") }
   if place == :sliders { return tab }
+  if place == :blanks {
+    draw(tab, longest_list)
+    return tab
+  }
+
   if place == :gave_up {
     for button in ["Give up", "Let them go"] { tab.click(button) }
     return tab
@@ -72,10 +91,10 @@ test "reloading or leaving asks first while sketching, and at no other time" wit
   place = each(Place.all)
   tab = reach(place)
   if each(true, false) { tab.reload() } else { tab.visit("/?case=8&level=rookie") }
-  expect tab.browser_messages().size == if place is :bare_desk | :sliders { 1 } else { 0 }
+  expect tab.browser_messages().size == if place is :bare_desk | :sliders | :blanks { 1 } else { 0 }
 }
 
-// Whether the middle of the focused control is in the window, and clear of the pinned portrait.
+// Whether the middle of the focused control is in the window, and clear of what's pinned over it.
 fn focus_is_in_view(tab: BrowserTab, window: BoundingBox) -> Bool {
   box = tab.bounding_box(css(":focus"))
   middle = BoundingBox {
@@ -85,14 +104,14 @@ fn focus_is_in_view(tab: BrowserTab, window: BoundingBox) -> Bool {
     height: 1.0,
   }
 
-  pinned = css(".easel:not(:focus-within)")
-  middle.overlaps(window)
-    and not (tab.count(pinned) == 1 and middle.overlaps(tab.bounding_box(pinned)))
+  middle.overlaps(window) and not [".easel:not(:focus-within)", ".limit span"].any(pinned => {
+    tab.count(css(pinned)) == 1 and middle.overlaps(tab.bounding_box(css(pinned)))
+  })
 }
 
 test "a control can be seen when Tab reaches it from either side" with test_tabs {
   set_time_limit(5m)
-  tab = reach(each(Place.bare_desk, Place.sliders, Place.reports, Place.casebook))
+  tab = reach(each(Place.bare_desk, Place.sliders, Place.blanks, Place.reports, Place.casebook))
   for (width, height) in [(320, 568), (640, 400), (780, 1000), (844, 390)] {
     tab.resize(width, height)
     window = BoundingBox { x: 0.0, y: 0.0, width: F64(width), height: F64(height) }

@@ -128,12 +128,19 @@ pub fn offers(tab: BrowserTab) -> List<Text> {
 
 pub fn slide(tab: BrowserTab, label: Str, level: Int) { tab.type(label, "{level}") }
 
-// Sets the sliders from top to bottom, which makes a draft for each one that moves.
+pub fn switch_for(feature: Feature) -> Text { "Didn't see {feature.label.lower_ascii()}" }
+
+// Sets the sliders from top to bottom, which makes a draft for each one that moves. At a ? it turns on
+// the switch instead.
 pub fn draw(tab: BrowserTab, levels: Str) {
   tab.click("Adjust features")
   for i, feature in Feature.all {
     level = Int(levels[i]) - '0'
-    if tab.value(feature.label) != "{level}" { slide(tab, feature.label, level) }
+    if levels[i] == '?' {
+      tab.click(switch_for(feature))
+    } else if tab.value(feature.label) != "{level}" {
+      slide(tab, feature.label, level)
+    }
   }
 }
 
@@ -146,9 +153,12 @@ pub fn hand_in(tab: BrowserTab) {
 //   Ada 3165140201   Pia   5461364651   Zuzu 4615325005
 //   Dev 2001653121   Effie 4565146053   Nico 0304011455
 // Dev is the thief.
-pub fn ending_for(levels: Str) -> BrowserTab {
+pub fn ending_for(levels: Str) -> BrowserTab { ending_after([levels]) }
+
+// Draws each of these in turn, and hands in the last.
+pub fn ending_after(stages: [Str]) -> BrowserTab {
   tab = start_sketching(number: 7, level: "rookie")
-  draw(tab, levels)
+  for levels in stages { draw(tab, levels) }
   hand_in(tab)
   tab.click("Skip to the answer")
   tab

@@ -92,6 +92,12 @@ pub fn let_go() {
   if @held is some((feature, level)) { sketch(:adjust(feature, level)) }
 }
 
+// Another finger may still be on a slider, and what it's done is kept.
+pub fn switch(feature: Feature) {
+  let_go()
+  sketch(:switch(feature))
+}
+
 // A slider jumps to a finger as it lands, before the browser knows that the finger is scrolling.
 pub fn drop_held() { @held = none }
 

@@ -87,7 +87,7 @@ test "each step along a slider makes the portrait more like the word at its end"
     == ["cropped", "fair", "straight", "narrow", "beady", "thin", "button", "tiny", "small", "none"]
 
   high_words = tab.texts(css(".slider small:last-of-type"))
-  for i, label in tab.texts(css(".slider label")) {
+  for i, label in tab.texts(css(".slider > label")) {
     var measures = List<F64>()
     for level in 0..=6 {
       slide(tab, label, level)

@@ -3,7 +3,8 @@
 .sliders { display: grid; grid-template-columns: repeat(auto-fit, minmax(15rem, 1fr)); gap: 1.1rem 1.75rem; }
 
 .slider { display: grid; grid-template-columns: 3.4rem minmax(0, 1fr) 3rem; gap: 0 0.3rem; align-items: center; }
-.slider label { grid-column: 1 / -1; font-size: 1rem; font-weight: 700; }
+.slider label { grid-area: 1 / 1 / auto / -1; justify-self: start; font-size: 1rem; font-weight: 700; }
+.aside { grid-area: 1 / 1 / auto / -1; justify-self: end; }
 .slider small { color: var(--soft-ink); font-size: 0.8rem; }
 .slider small:last-child { text-align: end; }
 
@@ -42,6 +43,10 @@ input::-moz-range-thumb {
   border-radius: 50%;
   background: var(--berry);
 }
+
+.slider input:disabled { --track: none; --line: 2px dashed var(--pencil); opacity: 1; cursor: not-allowed; }
+input:disabled::-webkit-slider-thumb { visibility: hidden; }
+input:disabled::-moz-range-thumb { visibility: hidden; }
 
 @media (width < 40rem) {
   .adjuster p { font-size: 0.88rem; line-height: 1.3; }

@@ -11,6 +11,7 @@
 /* What's pinned can't be scrolled to, so a short window gets a smaller poster. */
 @media (width >= 50rem) {
   .poster { justify-self: center; width: clamp(7rem, 85dvh - 9.5rem, 100%); }
+  .poster:has(:global(.blank-list)) > :global(svg) { max-width: max(5rem, 85dvh - 13.5rem); margin-inline: auto; }
 }
 
 .actions { display: flex; flex-wrap: wrap; gap: 0.75rem; }
@@ -19,6 +20,9 @@
 .tools { --dot-size: 3.6rem; display: grid; gap: 0.6rem; padding-top: 0.4rem; }
 .tools :global([role="tab"]) { flex: 1; justify-content: center; font-weight: 700; }
 .tools :global([role="tabpanel"]) { padding: 0; }
+
+/* The note about too many blanks is pinned to the window's foot. */
+.tools :global(input) { scroll-margin-bottom: 2rem; }
 
 @media (width < 50rem) {
   .desk { --poster-width: min(42vw, 22dvh); display: flex; flex-direction: column; gap: 0.75rem; align-items: stretch; }
@@ -35,6 +39,27 @@
 
   .actions { flex-direction: column; }
 
+  /* The list of blanks would make so narrow a poster very tall, so it's on a strip along the foot. */
+  .desk:has(:global(.blank-list)) { --strip: 2.1rem; }
+  .easel { padding-bottom: calc(0.75rem + var(--strip, 0rem)); }
+  .poster:has(:global(.blank-list)) { align-self: end; }
+
+  .poster :global(.blank-list) {
+    position: absolute;
+    top: 100%;
+    left: -2px;
+    width: max-content;
+    max-width: calc(100vw - 2.5rem);
+    margin: 0;
+    padding: 0.15rem 0.4rem;
+    border: var(--line);
+    border-radius: 4px;
+    background: var(--paper);
+    text-align: start;
+    rotate: 1.2deg;
+    transform-origin: left top;
+  }
+
   /* A control that gets the focus is scrolled clear of the easel, which is pinned over it. */
-  .easel ~ :global(section) :global(:is(button, input)) { scroll-margin-top: calc(var(--poster-width) * 1.1 + 5rem); }
+  .easel ~ :global(section) :global(:is(button, input)) { scroll-margin-top: calc(var(--poster-width) * 1.1 + 5rem + var(--strip, 0rem)); }
 }

@@ -6,6 +6,7 @@ import ../art/cartoon { Sketch }
 import ../play { Tool }
 import ../rules/sketchbook { Sketchbook }
 import ./adjuster { Adjuster }
+import ./blanks { BlankList }
 import ./drafts { Drafts }
 import ./picker { Picker }
 
@@ -35,6 +36,7 @@ pub view Desk(book: Sketchbook) {
         <figcaption>"Wanted"</figcaption>
         <Sketch portrait={@portrait} label="Your portrait"/>
         <small>"Draft {book.open_at + 1}"</small>
+        <BlankList portrait={@portrait}/>
       </figure>
       <div class="actions">
         <button disabled={not book.can_go_back()} on.click={play.sketch(:go_back)}>

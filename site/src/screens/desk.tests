@@ -66,6 +66,10 @@ test "witnesses to different thieves who act alike see the same desk" {
   // This makes one witness's nose exactly right.
   for tab in tabs { slide(tab, "Nose", 5) }
   expect_alike(tabs[0], tabs[1])
+  for button in ["Didn't see nose", "Pick the closest", "Pick face 5"] {
+    for tab in tabs { tab.click(button) }
+    expect_alike(tabs[0], tabs[1])
+  }
 }
 
 test "tabbing back up the sliders doesn't hide them behind the portrait" {
@@ -74,7 +78,7 @@ test "tabbing back up the sliders doesn't hide them behind the portrait" {
   tab.resize(640, 400)
   tab.click("Adjust features")
   tab.focus("Freckles")
-  for _ in 0..4 { tab.press("shift+tab") }
+  for _ in 0..8 { tab.press("shift+tab") }
   expect tab.is_focused("Eyebrows")
   expect not tab.bounding_box("Eyebrows").overlaps(tab.bounding_box(css(".easel")))
 }

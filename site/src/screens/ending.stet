@@ -3,6 +3,7 @@ import ../art/cartoon { Sketch }
 import ../art/dot { DotSays }
 import ../play
 import ../rules/game { Game }
+import ./blanks { BlankList }
 import ./challenge { Challenge }
 import ./evidence { Evidence }
 import ./journey { Journey }
@@ -35,6 +36,7 @@ pub view Ending(game: Game) {
       <figure class="poster">
         <figcaption>"Wanted"</figcaption>
         <Sketch portrait={game.book.portrait()} label="Your portrait"/>
+        <BlankList portrait={game.book.portrait()}/>
       </figure>
       <div class="speech">
         <h1 class={if @scene == :truth { game.outcome().name } else { "pending" }}>

@@ -1,0 +1,93 @@
+import test_tabs { BrowserTab, css }
+import ../helpers { draw, drawn, ending_after, portrait, start_sketching, switch_for }
+
+with test_tabs
+
+const limit = "Dot needs at least three features."
+
+fn desk_with(stages: [Str]) -> BrowserTab {
+  tab = start_sketching(number: 7, level: "rookie")
+  for levels in stages { draw(tab, levels) }
+  tab
+}
+
+fn draft(tab: BrowserTab) -> Text { tab.texts(css(".poster small")).join("") }
+
+fn locked(tab: BrowserTab) -> List<Feature> {
+  Feature.all.filter(feature => tab.is_disabled(switch_for(feature)))
+}
+
+test "each switch blanks its own feature and disables its slider, and makes a draft either way" {
+  tab = desk_with(["2102114455"])
+  expect tab.count(css(".blank-list")) == 0
+  for i, feature in Feature.all {
+    tab.click(switch_for(feature))
+    expect portrait(tab) == "{"2102114455"[..i]}?{"2102114455"[i + 1..]}"
+    expect Feature.all.filter(other => tab.is_disabled(other.label)) == [feature]
+    expect Feature.all.filter(other => tab.is_checked(switch_for(other))) == [feature]
+    expect tab.attribute(feature.label, "aria-valuetext") == "not seen"
+    tab.click(switch_for(feature))
+    expect portrait(tab) == "2102114455" and draft(tab) == "Draft {13 + 2 * i}"
+  }
+}
+
+test "both posters list the blanks in the sliders' order" {
+  stages: List<Str> = ["2102114455", "2102??????"]
+  list = "Didn't see: eyes, eyebrows, nose, mouth, ears, freckles"
+  tab = desk_with(stages)
+  expect draft(tab) == "Draft 17" and drawn(tab, ".drafts li:last-child") == "2102??????"
+  expect tab.texts(css(".poster p")) == [list]
+  expect ending_after(stages).texts(css(".poster p")) == [list]
+
+  tab.click("Didn't see hair color")
+  expect tab.texts(css(".poster p")) == [list.replace(": ", ": hair color, ")]
+}
+
+test "a blank comes back at the level that it had, and going back blanks it again" {
+  tab = desk_with(["2102666666", "2102??????"])
+  tab.click("Didn't see nose")
+  expect portrait(tab) == "2102??6???" and tab.value("Nose") == "6"
+  tab.click("Go back")
+  expect portrait(tab) == "2102??????"
+  expect tab.is_checked("Didn't see nose") and tab.is_disabled("Nose")
+}
+
+test "with seven blanks, the other three switches are disabled" {
+  tab = desk_with(["060???????"])
+  expect locked(tab) == [:hair_length, :hair_color, :curls] and tab.is_visible(limit)
+  tab.click("Didn't see ears")
+  expect locked(tab) == [] and not tab.is_visible(limit)
+}
+
+test "a switch works by keyboard and keeps the focus, and the keys outlast a disabled slider" {
+  tab = desk_with(["3333336333"])
+  _ = tab.bounding_box("Nose")
+  tab.focus("Eyebrows")
+  for key in ["tab", "space"] { tab.press(key) }
+  expect portrait(tab) == "333333?333" and tab.is_focused("Didn't see nose")
+  for key in ["space", "tab", "ctrl+z"] { tab.press(key) }
+  expect portrait(tab) == "333333?333"
+  tab.press("ctrl+z")
+  expect portrait(tab) == "3333336333"
+}
+
+test "a double click flips a switch once" {
+  tab = desk_with(["3333333333"])
+  _ = tab.bounding_box("Nose")
+  tab.double_click(each("Didn't see hair length", css("label", text: "Didn't see hair length")))
+  expect portrait(tab) == "?333333333" and draft(tab) == "Draft 2"
+}
+
+// This sends the click alone, since moving the focus would let go of the slider.
+test "a switch keeps what a slider that's still held has done" {
+  tab = desk_with(["3333333333"])
+  (label, blanked) = each(("Didn't see ears", "33333363?3"), ("Didn't see nose", "333333?333"))
+  box = tab.bounding_box("Nose")
+  tab.point_at("Nose", box.width * 0.99, box.height / 2.0)
+  tab.pointer_down()
+  tab.fire_event(label, "change")
+  tab.pointer_up()
+  expect portrait(tab) == blanked and draft(tab) == "Draft 3"
+  tab.click(label)
+  expect portrait(tab) == "3333336333"
+}
