@@ -3,6 +3,8 @@ import ../art/cartoon { Sketch }
 import ../play
 import ../rules/sketchbook { Sketchbook }
 
+// These move up under the pointer when a round has no offers, so a double click's second half is
+// ignored.
 pub view Drafts(book: Sketchbook) {
   <section class="drafts" aria-labelledby="drafts-title">
     <h2 id="drafts-title">"Your drafts " <small>"Choose one to go back to it."</small></h2>
@@ -13,7 +15,7 @@ pub view Drafts(book: Sketchbook) {
             class="plain"
             aria-label="Back to draft {i + 1}"
             aria-pressed={i == book.open_at}
-            on.click={play.sketch(:turn_to(i))}
+            on.click={if event.click_count < 2 { play.sketch(:turn_to(i)) }}
           >
             <Sketch portrait={draft.portrait}/>
             <span>{i + 1}</span>

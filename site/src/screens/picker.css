@@ -3,7 +3,11 @@
 .round { display: block; color: var(--berry); font-weight: 700; line-height: 1.1; }
 .question { font-weight: 700; }
 
+.switches { display: flex; justify-content: center; gap: 1.5rem; margin-block: -0.3rem; }
+
 .offers { display: grid; grid-template-columns: repeat(3, minmax(0, 1fr)); gap: 0.6rem; }
+
+.offers:empty { display: none; }
 
 .offer {
   position: relative;
@@ -34,6 +38,8 @@
 
 @media (width < 40rem) {
   .question { font-size: 0.88rem; line-height: 1.3; }
+  .switches { justify-content: space-around; gap: 0.5rem; line-height: 1.15; }
+  .switches :global(span span) { display: block; }
   .offers { gap: 0.35rem; }
   .digit, .others :global(svg) { display: none; }
   .others button { flex: 1; padding-inline: 0.4rem; font-size: 0.92rem; }

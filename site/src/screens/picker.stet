@@ -5,10 +5,16 @@ import ../art/dot { DotSays }
 import ../play
 import ../rules/sketchbook { Move, Offer, Sketchbook }
 import ../rules/variations { planned_rounds, theme_of }
+import ./blanks { Limit, Switch }
 
-fn question(round: Int) -> Text {
-  (first, second) = theme_of(round) else return "Now the whole face. Is one of these closer?"
-  "Look at the {first.label.lower_ascii()} and {second.label.lower_ascii()}. Which is closest?"
+fn question(book: Sketchbook) -> Text {
+  (first, second) = theme_of(book.round()) else return "Now the whole face. Is one of these closer?"
+  if not book.has_offers() {
+    return "You didn't see the {first.label.lower_ascii()} or {second.label.lower_ascii()}."
+  }
+
+  seen = [first, second].filter(feature => not book.portrait().is_blank(feature))
+  "Look at the {seen.map(feature => feature.label.lower_ascii()).join(" and ")}. Which is closest?"
 }
 
 fn round_title(round: Int) -> Text {
@@ -26,8 +32,16 @@ pub view Picker(book: Sketchbook) {
   <div class="picker">
     <DotSays>
       <small class="round">{round_title(book.round())}</small>
-      <p class="question">{question(book.round())}</p>
+      <p class="question">{question(book)}</p>
     </DotSays>
+    if theme_of(book.round()) is some((first, second)) {
+      <div class="switches">
+        for feature in [first, second] {
+          <Switch portrait={book.portrait()} feature={feature} shows_name={true}/>
+        }
+      </div>
+      <Limit portrait={book.portrait()} features={[first, second]}/>
+    }
     <div class="offers">
       for i, offer in @offers key i {
         <button
@@ -41,13 +55,15 @@ pub view Picker(book: Sketchbook) {
       }
     </div>
     <div class="others">
-      <button on.click={play.sketch(:deal_again)}>
-        <Icon name={icons.shuffle}/>
-        "Show six more"
-      </button>
+      if book.has_offers() {
+        <button on.click={play.sketch(:deal_again)}>
+          <Icon name={icons.shuffle}/>
+          "Show six more"
+        </button>
+      }
       <button on.click={choose(:keep_mine, event)}>
-        <Icon name={icons.check}/>
-        "Mine is closer"
+        <Icon name={if book.has_offers() { icons.check } else { icons.arrow_right }}/>
+        if book.has_offers() { "Mine is closer" } else { "Next round" }
       </button>
     </div>
   </div>
