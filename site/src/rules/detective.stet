@@ -67,9 +67,16 @@ fn two_lowest(numbers: [Int]) -> (Size, Size) {
 
 // How many steps one feature of the portrait counts toward a guest and away from their rival. It's
 // negative if the feature looks more like the rival's.
-pub data Clue { feature: Feature, weight: Int }
+pub data Clue { feature: Feature, weight: Int, is_blank: Bool = false }
 
-// Returns a clue for each feature, with the strongest first.
+// The strongest clues come first, and the blanks come last.
+pub spec fn is_ranked(found: [Clue]) -> Bool {
+  every i in 1..found.size {
+    found[i].is_blank or (not found[i - 1].is_blank and found[i - 1].weight >= found[i].weight)
+  }
+}
+
+// Returns a clue for each feature.
 pub fn clues(portrait: Portrait, guest: Face, rival: Face) -> List<Clue> {
   claim every feature: Feature { result.count(clue => clue.feature == feature) == 1 }
 
@@ -79,7 +86,8 @@ pub fn clues(portrait: Portrait, guest: Face, rival: Face) -> List<Clue> {
     clue.weight == portrait.steps_in(clue.feature, rival) - portrait.steps_in(clue.feature, guest)
   }
 
-  claim every i in 1..result.size { result[i - 1].weight >= result[i].weight }
+  claim every clue in result { clue.is_blank == portrait.is_blank(clue.feature) }
+  claim is_ranked(result)
 
   var found = List<Clue>()
   for at, feature in Feature.all {
@@ -88,10 +96,10 @@ pub fn clues(portrait: Portrait, guest: Face, rival: Face) -> List<Clue> {
         - Feature.all[..at].sum(done => portrait.steps_in(done, guest))
 
     weight = portrait.steps_in(feature, rival) - portrait.steps_in(feature, guest)
-    found.push(Clue { feature, weight })
+    found.push(Clue { feature, weight, is_blank: portrait.is_blank(feature) })
   }
 
-  found.sort_by(clue => -clue.weight)
+  found.sort_by(clue => (clue.is_blank, -clue.weight))
   found
 }
 

@@ -172,7 +172,7 @@ pub fn Game.clues(self) -> List<Clue> {
   claim every feature: Feature { result.count(clue => clue.feature == feature) == 1 }
   claim result.sum(clue => clue.weight) == @steps_to(@rival()) - @steps_to(@finding().nearest)
 
-  // No feature is blamed for another's steps, and the first and last clues are the strongest.
+  // No feature is blamed for another's steps, and the clues are in order of weight, but for blanks.
   spec portrait = @book.drafts[@book.open_at].portrait
   claim every clue in result {
     clue.weight
@@ -180,7 +180,8 @@ pub fn Game.clues(self) -> List<Clue> {
         - portrait.steps_in(clue.feature, @party.faces[@finding().nearest])
   }
 
-  claim every i in 1..result.size { result[i - 1].weight >= result[i].weight }
+  claim every clue in result { clue.is_blank == portrait.is_blank(clue.feature) }
+  claim detective.is_ranked(result)
 
   // An accusation is never explained by clues that, taken together, point the other way.
   claim if @finding().accused() is not none { result.sum(clue => clue.weight) > 0 }

@@ -1,5 +1,7 @@
 import test_tabs { BrowserTab, css, wait }
-import ../helpers { draw, drawn, ending_for, hand_in, photographed, portrait, start_sketching }
+import ../helpers {
+  draw, drawn, ending_after, ending_for, hand_in, photographed, portrait, start_sketching,
+}
 
 with test_tabs
 
@@ -47,6 +49,7 @@ test "on a near tie nobody is accused" {
 test "Dot names everyone in a near tie, nearest first, with equals in lineup order" {
   (levels, names) = each(
     ("3333333333", "Ada, Pia, Zuzu, Dev, Effie or Nico"),
+    ("4??5?3????", "Zuzu, Effie or Ada"),
     ("3303333333", "Dev, Nico or Zuzu"),
     ("2303333333", "Dev, but it could just as well be Nico"),
     ("2303233333", "Nico, but it could just as well be Dev"),
@@ -54,6 +57,45 @@ test "Dot names everyone in a near tie, nearest first, with equals in lineup ord
 
   expect ending_for(levels).texts(css(".bubble"))
     == ["It could be {names}. I won't accuse anyone on a near tie."]
+}
+
+test "guesses get Nico accused, and blanks in their place catch Dev, whatever the guesses were" {
+  guesses = each("2102114455", "2102333333", "2102666666")
+  if guesses == "2102114455" {
+    expect labeled(ending_for(guesses), ".suspicion") == ["Nico"]
+  }
+
+  tab = ending_after([guesses, "2102??????"])
+  expect drawn(tab, ".accusation .poster") == "2102??????"
+  expect tab.texts(css(".lineup small")) == [10, 13, 11, 2, 15, 6].map(steps => "{steps} steps")
+  expect tab.texts(css("h1")) == ["Caught! Dev took the cake."]
+  expect tab.is_visible("Dev was 4 steps closer to your portrait than anyone else. Elementary!")
+
+  unseen = List<Text>.filled(6, "not seen")
+  expect tab.texts(css(".evidence figcaption")) == ["Nico", "Dev"]
+  expect tab.texts(css(".evidence .feature")) == [
+    "Hair length", "Hair color", "Face shape", "Curls", "Eyes", "Eyebrows", "Nose", "Mouth", "Ears",
+    "Freckles",
+  ]
+  expect tab.texts(css(".evidence .pull"))
+    == ["2 toward Dev", "1 toward Dev", "1 toward Dev", "no difference"] + unseen
+  expect tab.count(css(".evidence .bar")) == 3
+
+  expect tab.is_visible("You were 2 steps off on the 4 features you drew, with 2 spot on.")
+  expect tab.texts(css(".likeness .miss")) == ["spot on", "1 off", "spot on", "1 off"] + unseen
+  expect drawn(tab, ".likeness figure:first-child") == "2102??????"
+
+  tab.reload()
+  expect drawn(tab, ".gallery li:first-child svg:first-child") == "2102??????"
+  expect tab.texts(css(".gallery li:first-child > :is(strong, small)"))
+    == ["Dev was caught", "Rookie · 2 steps off · 6 blank"]
+}
+
+test "three features can leave a near tie" {
+  tab = ending_for("4??5?3????")
+  expect tab.texts(css(".lineup small"))
+    == ["2 steps", "8 steps", "1 step", "8 steps", "1 step", "7 steps"]
+  expect labeled(tab, ".suspicion") == ["Ada", "Zuzu", "Effie"]
 }
 
 test "Dot measures each guest in turn, and accuses before the thief is shown" {

@@ -70,6 +70,8 @@ view Pull(clue: Clue, toward: Str) {
           "{clue.weight.abs()}"
           <span class="sr-only">" toward {toward}"</span>
         </span>
+      } else if clue.is_blank {
+        "not seen"
       } else {
         "no difference"
       }

@@ -52,3 +52,17 @@ test "the summary copes when nothing pulls one way, or either way" {
   expect summary([nose, idle], "Ada", "Bo")
     == "The nose did most to point to Ada. Nothing pointed to Bo."
 }
+
+test "blanks come last, even after a clue that points the other way" {
+  // Dev is 2001653121, and Nico is 0304011455.
+  tab = ending_for("2?01???3??")
+  expect tab.texts(css(".evidence figcaption")) == ["Nico", "Dev"]
+  expect tab.texts(css(".evidence .feature")) == [
+    "Face shape", "Hair length", "Curls", "Mouth", "Hair color", "Eyes", "Eyebrows", "Nose", "Ears",
+    "Freckles",
+  ]
+  expect tab.texts(css(".evidence .pull"))
+    == ["3 toward Dev", "2 toward Dev", "no difference", "1 toward Nico"]
+      + List<Text>.filled(6, "not seen")
+  expect tab.is_visible("The face shape did most to point to Dev, and the mouth to Nico.")
+}

@@ -36,3 +36,15 @@ test "the summary covers just what was drawn, and a portrait with blanks is neve
   expect summary(portrait_of("200???????"), dev)
     == "You were 0 steps off on the 3 features you drew, with 3 spot on."
 }
+
+test "a blank's row has just the thief's level, and isn't spot on even if that's level 3" {
+  tab = ending_for("200165?121")
+  expect tab.is_visible("You were 0 steps off on the 9 features you drew, with 9 spot on.")
+  expect tab.is_visible("Dev was 21 steps closer to your portrait than anyone else. Elementary!")
+  expect tab.texts(css(".evidence figcaption")) == ["Ada", "Dev"]
+
+  nose = ".likeness li:nth-child(7)"
+  expect tab.texts(css("{nose} .miss")) == ["not seen"]
+  expect tab.count(css("{nose} :is(.drawn, .gap, .exact)")) == 0
+  expect tab.attribute(css("{nose} .true"), "style")?.contains(" 50%") == true
+}
