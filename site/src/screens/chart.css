@@ -9,6 +9,7 @@ line, .swatch { color: var(--ink); }
 line { stroke: currentColor; stroke-width: 3; }
 .adjusted { color: #e8901a; }
 .abandoned { opacity: 0.4; stroke-dasharray: 4 5; }
+.switched { color: #2f6fd0; stroke-width: 4; stroke-dasharray: 0 7; stroke-linecap: round; }
 
 /* The outcomes differ in shape too, for those who can't tell their colors apart. */
 .dot { flex: none; width: 1.05rem; height: 1.05rem; min-height: 0; padding: 0; border: var(--line); border-radius: 50%; background: white; }
@@ -54,3 +55,4 @@ line { stroke: currentColor; stroke-width: 3; }
 
 .swatch { width: 1.3rem; border-top: 3px solid; }
 .swatch.abandoned { border-top-style: dashed; }
+.swatch.switched { border-top: 4px dotted; }

@@ -1,5 +1,6 @@
 // A dot for each draft, which is higher the closer it came. A line joins it to the draft that it
 // was made from, so going back shows as a fork.
+import ../rules/face { plain_face }
 import ../rules/game { Game, Outcome, outcome_of }
 
 const steps_per_gridline = 10
@@ -16,6 +17,11 @@ pub view Chart(game: Game, steps_off: List<Int>, edit shown: Size) {
   live floor = @gridlines * steps_per_gridline
   live kept = @book.lineage()
 
+  // A blank can happen to match here, but that doesn't make a portrait perfect.
+  live is_top_perfect = not @book.drafts.any(draft => {
+    draft.portrait.has_blanks() and draft.portrait.filled_from(plain_face) == game.party.thief_face()
+  })
+
   // Each draft's place, in percent from the left and from the top.
   live places = List.filled_by(
     steps_off.size,
@@ -27,7 +33,7 @@ pub view Chart(game: Game, steps_off: List<Int>, edit shown: Size) {
       for line in 0..=@gridlines {
         <span class="gridline" style.top="{F64(line) / F64(@gridlines) * 100.0}%">
           <span>
-            if line == 0 { "perfect" } else { "{line * steps_per_gridline} off" }
+            if line == 0 and @is_top_perfect { "perfect" } else { "{line * steps_per_gridline} off" }
           </span>
         </span>
       }
@@ -36,6 +42,7 @@ pub view Chart(game: Game, steps_off: List<Int>, edit shown: Size) {
           (from, to) = (@places[@book.drafts[i].parent], @places[i])
           <line
             class.adjusted={@book.drafts[i].origin is :adjusted(_)}
+            class.switched={@book.drafts[i].origin is :switched(_)}
             class.abandoned={not @kept.has(i)}
             x1="{from.0}%"
             y1="{from.1}%"
@@ -59,7 +66,7 @@ pub view Chart(game: Game, steps_off: List<Int>, edit shown: Size) {
       }
     </div>
     <Numbers count={@book.drafts.size}/>
-    <Legend has_forks={@kept.size < @book.drafts.size}/>
+    <Legend has_switches={@book.drafts.any(draft => draft.origin is :switched(_))} has_forks={@kept.size < @book.drafts.size}/>
   </div>
 }
 
@@ -70,10 +77,13 @@ view Numbers(count: Size) {
   </div>
 }
 
-view Legend(has_forks: Bool) {
+view Legend(has_switches: Bool, has_forks: Bool) {
   <ul class="legend">
     <li><span class="swatch"></span> "a pick"</li>
     <li><span class="swatch adjusted"></span> "an adjustment"</li>
+    if has_switches {
+      <li><span class="swatch switched"></span> "a \"Didn't see\" switch"</li>
+    }
     if has_forks {
       <li><span class="swatch abandoned"></span> "gone back on"</li>
     }

@@ -2,6 +2,8 @@
 
 .beside { display: grid; grid-template-columns: minmax(0, 1fr) 13rem; gap: 1rem 2rem; align-items: center; }
 
+.note { color: var(--soft-ink); font-size: 0.82rem; }
+
 .draft > :global(svg) { max-width: 11rem; margin-inline: auto; border-bottom: var(--line); }
 figcaption { display: grid; align-content: start; min-height: 4.6rem; padding-top: 0.3rem; font-size: 0.92rem; text-align: center; }
 

@@ -1,6 +1,7 @@
 // Whether the portrait got better or worse along the way, in words and draft by draft.
 import ../art/cartoon { Sketch }
 import ../rules/detective
+import ../rules/face { middle_level }
 import ../rules/game { Game }
 import ../rules/progress { Progress, progress_of }
 import ./chart { Chart }
@@ -11,7 +12,7 @@ pub view Journey(game: Game) {
 
   <section class="journey panel report">
     <h2>{title(@progress)}</h2>
-    <p>"{gains(@progress)} {hindsight(@progress, game.book.open_at)}"</p>
+    <p>"{gains(@progress)}{blanking(@progress)} {hindsight(@progress, game.book.open_at)}"</p>
     <div class="beside">
       <Chart game={game} steps_off={@progress.steps_off} shown={edit @shown}/>
       <figure class="draft">
@@ -22,6 +23,12 @@ pub view Journey(game: Game) {
         </figcaption>
       </figure>
     </div>
+    if game.book.drafts.any(draft => draft.portrait.has_blanks()) {
+      <small class="note">
+        "To compare drafts, a blank counts here as level {middle_level}, the middle of its scale, as on "
+        "the starting face. Dot's verdicts still leave blanks out."
+      </small>
+    }
   </section>
 }
 
@@ -40,6 +47,10 @@ fn gains(progress: Progress) -> Text {
 
   adjustments = progress.adjustments.with_noun("adjustment", "adjustments")
   "{picking}, and your {adjustments} {effect(progress.fiddling_gain)}."
+}
+
+fn blanking(progress: Progress) -> Text {
+  if progress.blanking_gain == 0 { "" } else { " Blanks {effect(progress.blanking_gain)}." }
 }
 
 fn effect(gain: Int) -> Text {

@@ -1,5 +1,5 @@
 import test_tabs { BrowserTab, css }
-import ../helpers { drawn, ending_for, hand_in, offers, slide, start_sketching }
+import ../helpers { draw, drawn, ending_after, ending_for, hand_in, offers, slide, start_sketching }
 
 with test_tabs
 
@@ -137,4 +137,71 @@ test "the chart's foot has as many draft numbers as fit" {
   tab.click("Skip to the answer")
   tab.resize(width, 800)
   expect numbers_shown(tab) == List.filled_by(drafts.ceil_div(stride), i => 1 + i * stride)
+}
+
+fn caption(tab: BrowserTab, draft: Int) -> Text {
+  tab.click("Draft {draft}")
+  tab.texts(css(".draft figcaption > *")).join(". ")
+}
+
+test "the chart counts a blank as level 3, gives Dot's real verdicts, and credits the switches" {
+  tab = ending_after(["2102114455", "2102??????"])
+  expect tab.texts(css(".journey h2")) == ["Fiddling made it worse"]
+  expect tab.texts(css(".journey > p")) == [
+    "Picking got you no closer, and your 10 adjustments took you 3 steps further away. "
+      + "Blanks took you 10 steps closer. No draft was closer than the one you handed in.",
+  ]
+  expect drawn(tab, ".draft") == "2102??????"
+  expect [1, 5, 11, 17].map(draft => caption(tab, draft)) == [
+    "Draft 1: 19 steps off. Dot would have accused nobody.",
+    "Draft 5: 12 steps off. Dot would have accused Dev.",
+    "Draft 11: 22 steps off. Dot would have accused Nico.",
+    "Draft 17: 12 steps off. Dot accused Dev.",
+  ]
+  expect steps_at(tab, css(".plot line:last-child"), "y2") == 12
+  expect tab.count(css(".plot line.adjusted")) == 10 and tab.count(css(".plot line.switched")) == 6
+  expect tab.count(css(".legend .switched")) == 1
+  expect tab.has_text(css(".journey .note"), "a blank counts here as level 3")
+}
+
+test "switches that changed no figure get no sentence" {
+  expect ending_for("2102??????").texts(css(".journey > p")) == [
+    "Picking got you no closer, and your 4 adjustments took you 7 steps closer. "
+      + "No draft was closer than the one you handed in.",
+  ]
+}
+
+test "blanking what was right is a loss" {
+  expect ending_after(["3333633333", "3333?33333"]).texts(css(".journey > p")) == [
+    "Picking got you no closer, and your 1 adjustment took you 3 steps closer. "
+      + "Blanks took you 3 steps further away. "
+      + "Draft 2 was your best likeness, 3 steps closer than the one you handed in.",
+  ]
+}
+
+test "a draft's verdict leaves its blanks out, though its height doesn't" {
+  tab = ending_after(["5333333130", "5?????31?0"])
+  expect caption(tab, 4) == "Draft 4: 18 steps off. Dot would have accused nobody."
+  expect caption(tab, 10) == "Draft 10: 18 steps off. Dot accused Dev."
+  expect tab.attribute("Draft 4", "class") == "plain dot dot-too_close"
+  expect tab.attribute("Draft 10", "class") == "plain dot dot-caught"
+}
+
+test "the note is there if any draft has a blank, even one that was gone back on" {
+  tab = start_sketching(number: 7, level: "rookie")
+  has_blank = each(true, false)
+  draw(tab, if has_blank { "?333333333" } else { "2333333333" })
+  tab.click("Go back")
+  hand_in(tab)
+  tab.click("Skip to the answer")
+  expect tab.texts(css(".journey h2")) == ["No fiddling in this portrait"]
+  expect tab.count(css(".journey :is(.note, .switched)")) == if has_blank { 3 } else { 0 }
+}
+
+test "a portrait with a blank isn't called perfect, even at the top of the chart" {
+  tab = ending_for("200165?121")
+  expect caption(tab, 11) == "Draft 11: 0 steps off. Dot accused Dev."
+  expect not tab.screen().lower_ascii().contains("perfect")
+  expect tab.texts(css(".gridline")) == ["0 off", "10 off", "20 off"]
+  expect ending_for("2001653121").texts(css(".gridline")) == ["perfect", "10 off", "20 off"]
 }

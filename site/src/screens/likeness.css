@@ -7,7 +7,7 @@ ul { margin: 0; padding: 0; list-style: none; }
 li { display: grid; grid-template-columns: 6.2rem minmax(0, 1fr) 4.2rem; gap: 0.9rem; align-items: center; height: 2.2rem; margin: 0; font-size: 0.92rem; }
 
 .feature { font-weight: 700; }
-.miss { color: var(--soft-ink); text-align: end; }
+.miss { color: var(--soft-ink); text-align: end; white-space: nowrap; }
 .exact { color: var(--mint); font-weight: 700; }
 
 .scale { position: relative; height: 4px; background: #eadbc8; }
