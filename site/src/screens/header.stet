@@ -56,9 +56,14 @@ view Rules(on.close) {
           " You can go back to any draft."
         </li>
         <li>
+          <strong>"Don't guess."</strong>
+          " If you missed a feature, switch on \"Didn't see\" to leave it blank."
+          " A blank never counts for or against anyone, but Dot needs at least three features."
+        </li>
+        <li>
           <strong>"Show Dot."</strong>
           " A face has {Feature.all.size} features, each with {top_level + 1} settings that are a step apart."
-          " She adds up the steps from your portrait to each guest, and accuses the nearest."
+          " She adds up the steps from your portrait to each guest, on the features you drew, and accuses the nearest."
           " If someone else is within {near_tie} steps of that, she accuses nobody."
           " Skin, shirts and hats don't count."
         </li>

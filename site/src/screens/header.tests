@@ -8,6 +8,7 @@ test "the rules open from the first screen, but can't cover the glimpse" {
   tab.click("How to play")
   expect tab.has_text(css("dialog"), "A face has 10 features, each with 7 settings")
   expect tab.has_text(css("dialog"), "If someone else is within 2 steps of that")
+  expect tab.has_text(css("dialog"), "switch on \"Didn't see\" to leave it blank")
   tab.press("escape")
   expect tab.count(css("dialog")) == 0
   tab.click("Watch the door")
