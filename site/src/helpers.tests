@@ -130,8 +130,8 @@ pub fn slide(tab: BrowserTab, label: Str, level: Int) { tab.type(label, "{level}
 
 pub fn switch_for(feature: Feature) -> Text { "Didn't see {feature.label.lower_ascii()}" }
 
-// Sets the sliders from top to bottom, which makes a draft for each one that moves. At a ? it turns on
-// the switch instead.
+// Sets the sliders from top to bottom, which makes a draft for each one that moves. At a ? it turns
+// on the switch instead.
 pub fn draw(tab: BrowserTab, levels: Str) {
   tab.click("Adjust features")
   for i, feature in Feature.all {

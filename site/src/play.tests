@@ -1,6 +1,6 @@
 import random { Rng }
 import test_tabs { BrowserTab, css }
-import ./helpers { drawn, portrait, slide, start_sketching }
+import ./helpers { drawn, portrait, slide, start_sketching, switch_for }
 import ./rules/sketchbook { Offer }
 
 with test_tabs
@@ -10,16 +10,37 @@ type Step =
   | keep_mine(by_key: Bool)
   | deal_again(by_key: Bool)
   | adjust(Feature, Level)
+  | switch(Feature)
   | go_back(by_key: Bool)
   | turn_to(place: Int)
 
-data ModelDraft { levels: Text, parent: Int }
+data ModelDraft { levels: Text, parent: Int, round: Int }
+
+// The places of the features that each early round is about.
+const asked = [(0, 1), (2, 3), (4, 5), (6, 7), (8, 9)]
+
+fn ModelDraft.has_offers(self) -> Bool {
+  (first, second) = asked.get(@round) else return true
+  @levels[first] != '?' or @levels[second] != '?'
+}
+
+fn with_mark(levels: Str, feature: Feature, mark: Str) -> Text {
+  "{levels[..Int(feature)]}{mark}{levels[Int(feature) + 1..]}"
+}
+
+// Looks back through the drafts that led to `at` for the last level that a feature had.
+fn last_level(drafts: [ModelDraft], at: Int, feature: Feature) -> Text {
+  mark = drafts[at].levels[Int(feature)..Int(feature) + 1]
+  if mark == "?" { last_level(drafts, drafts[at].parent, feature) } else { mark }
+}
 
 fn press_or_click(tab: BrowserTab, by_key: Bool, key: Str, button: Str) {
   if by_key { tab.press(key) } else { tab.click(button) }
 }
 
-fn steps_apart(a: Str, b: Str) -> Int { List.filled_by(10, i => (Int(a[i]) - b[i]).abs()).sum() }
+fn steps_apart(a: Str, b: Str) -> Int {
+  List.filled_by(10, i => if a[i] == '?' { 0 } else { (Int(a[i]) - b[i]).abs() }).sum()
+}
 
 // These are the guests of rookie case 7.
 const suspects: List<Text> = [
@@ -36,26 +57,48 @@ fn headline_for(levels: Str) -> Text {
 // Takes the steps on the page and in a plain list of drafts, and then hands the portrait in.
 fn play_beside_model(steps: [Step]) {
   tab = start_sketching(number: 7, level: "rookie")
-  var drafts: List<ModelDraft> = [ModelDraft { levels: "3333333333", parent: 0 }], open = 0
+  var drafts: List<ModelDraft> = [ModelDraft { levels: "3333333333", parent: 0, round: 0 }]
+  var open = 0
   for step in steps {
     if step is :pick(_, _) | :keep_mine(_) | :deal_again(_) { tab.click("Pick the closest") }
     mine = copy drafts[open].levels
+    has_offers = drafts[open].has_offers()
     var made: Text? = none
     match step {
       :pick(offer, by_key) => {
-        made = drawn(tab, ".offer:nth-child({offer + 1})")
-        press_or_click(tab, by_key, "{offer + 1}", "Pick face {offer + 1}")
+        if has_offers { made = drawn(tab, ".offer:nth-child({offer + 1})") }
+        expect tab.count(css(".offer")) == if has_offers { 6 } else { 0 }
+        if made is some(levels) {
+          for i in 0..10 { expect (levels[i] == '?') == (mine[i] == '?') }
+        }
+
+        press_or_click(tab, by_key or not has_offers, "{offer + 1}", "Pick face {offer + 1}")
       }
       :keep_mine(by_key) => {
         made = mine
-        press_or_click(tab, by_key, "m", "Mine is closer")
+        press_or_click(tab, by_key, "m", if has_offers { "Mine is closer" } else { "Next round" })
       }
-      :deal_again(by_key) => press_or_click(tab, by_key, "s", "Show six more")
+      :deal_again(by_key) => press_or_click(tab, by_key or not has_offers, "s", "Show six more")
       :adjust(feature, level) => {
-        levels = "{mine[..Int(feature)]}{level}{mine[Int(feature) + 1..]}"
-        if levels != mine { made = levels }
         tab.click("Adjust features")
-        slide(tab, feature.label, level)
+        is_blank = mine[Int(feature)] == '?'
+        expect tab.is_disabled(feature.label) == is_blank
+        if not is_blank {
+          levels = with_mark(mine, feature, "{level}")
+          if levels != mine { made = levels }
+          slide(tab, feature.label, level)
+        }
+      }
+      :switch(feature) => {
+        tab.click("Adjust features")
+        if mine[Int(feature)] == '?' {
+          made = with_mark(mine, feature, last_level(drafts, open, feature))
+        } else if mine.bytes.count(mark => mark == '?') < 7 {
+          made = with_mark(mine, feature, "?")
+        }
+
+        expect tab.is_disabled(switch_for(feature)) == (made is none)
+        if made is not none { tab.click(switch_for(feature)) }
       }
       :go_back(by_key) => {
         expect tab.is_disabled("Go back") == (open == 0)
@@ -69,7 +112,8 @@ fn play_beside_model(steps: [Step]) {
     }
 
     if made is some(levels) {
-      drafts.push(ModelDraft { levels, parent: open })
+      round = drafts[open].round + if step is :pick(_, _) | :keep_mine(_) { 1 } else { 0 }
+      drafts.push(ModelDraft { levels, parent: open, round })
       open = drafts.size - 1
     }
 
@@ -110,6 +154,29 @@ test "a random session agrees with a plain list of drafts" {
   var dice = random.new(each(1..=4)), steps = List<Step>()
   for _ in 0..30 { steps.push(random_step(edit dice)) }
   play_beside_model(steps)
+}
+
+test "a random session with many blanks agrees with that list too" {
+  set_time_limit(120s)
+  var dice = random.new(each(1..=4)), steps = List<Step>()
+  for _ in 0..30 {
+    steps.push(:switch(Feature.all[dice.below(10)]))
+    steps.push(random_step(edit dice))
+  }
+
+  play_beside_model(steps)
+}
+
+test "the list agrees on an eighth blank, a round with no offers and a level that comes back" {
+  set_time_limit(120s)
+  by_key = each(true, false)
+  play_beside_model(
+    [Step.adjust(:curls, 6)] + Feature.all.map(feature => Step.switch(feature)) + [
+      :pick(0, by_key), :deal_again(by_key), :keep_mine(by_key), :adjust(:curls, 1),
+      :switch(:curls),
+      :pick(2, by_key), :switch(:curls), :switch(:curls), :go_back(by_key),
+    ]
+  )
 }
 
 test "every kind of step agrees with that list, by key and by button" {

@@ -1,8 +1,8 @@
 // A blank has to look like no level, and has to leave the other features readable.
 import test_tabs
-import ../helpers { portrait_of }
+import ../helpers { draw, portrait_of, start_sketching }
 import ../rules/face { Feature }
-import ./camera { Picture, Screenshots }
+import ./camera { Camera, Picture, Screenshots }
 import ./easel { least_percent }
 import ./sheets { portraits }
 
@@ -72,4 +72,25 @@ test "every step of length is plain in a small sketch of hair with no color or n
     head => ["0", "6", "?"].map(ears => "0{color_and_curls}{head}3333{ears}3")
   )
   expect faint_steps(bases, :hair_length, 3.0, 1, 75) == []
+}
+
+fn on_easel(stages: [Str]) -> Picture {
+  tab = start_sketching(number: 7, level: "rookie")
+  for levels in stages { draw(tab, levels) }
+  camera = Camera(tab, 1137, 1100, pixel_ratio: 2.0)
+  picture = camera.picture(".easel .face")
+  tab.close()
+  picture
+}
+
+test "a blank shows nothing of the level that it had" {
+  set_time_limit(180s)
+  (blanked, pasts) = each(
+    ("2102??????", ["2102114455", "2102333333", "2102666666"]),
+    ("????653121", ["0000653121", "3333653121", "6666653121"]),
+  )
+
+  pictures = pasts.map(past => on_easel([past, blanked]))
+  expect pencil_in(pictures[0]) > 500
+  for other in pictures[1..] { expect other.percent_changed(pictures[0]) == 0.0 }
 }

@@ -19,7 +19,8 @@ pub view Chart(game: Game, steps_off: List<Int>, edit shown: Size) {
 
   // A blank can happen to match here, but that doesn't make a portrait perfect.
   live is_top_perfect = not @book.drafts.any(draft => {
-    draft.portrait.has_blanks() and draft.portrait.filled_from(plain_face) == game.party.thief_face()
+    draft.portrait.has_blanks()
+      and draft.portrait.filled_from(plain_face) == game.party.thief_face()
   })
 
   // Each draft's place, in percent from the left and from the top.
@@ -33,7 +34,11 @@ pub view Chart(game: Game, steps_off: List<Int>, edit shown: Size) {
       for line in 0..=@gridlines {
         <span class="gridline" style.top="{F64(line) / F64(@gridlines) * 100.0}%">
           <span>
-            if line == 0 and @is_top_perfect { "perfect" } else { "{line * steps_per_gridline} off" }
+            if line == 0 and @is_top_perfect {
+              "perfect"
+            } else {
+              "{line * steps_per_gridline} off"
+            }
           </span>
         </span>
       }
@@ -66,7 +71,10 @@ pub view Chart(game: Game, steps_off: List<Int>, edit shown: Size) {
       }
     </div>
     <Numbers count={@book.drafts.size}/>
-    <Legend has_switches={@book.drafts.any(draft => draft.origin is :switched(_))} has_forks={@kept.size < @book.drafts.size}/>
+    <Legend
+      has_switches={@book.drafts.any(draft => draft.origin is :switched(_))}
+      has_forks={@kept.size < @book.drafts.size}
+    />
   </div>
 }
 
