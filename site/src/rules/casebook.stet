@@ -26,6 +26,10 @@ pub fn Entry.new(number: CaseNumber, difficulty: Difficulty, portrait: Portrait)
 }
 
 pub fn Entry.portrait(self) -> Portrait {
+  claim every feature: Feature {
+    result.level(feature) == if @blanks.has(feature) { none } else { some(@face.level(feature)) }
+  }
+
   var levels = Portrait(@face).levels
   for at, feature in Feature.all {
     if @blanks.has(feature) { levels[at] = none }

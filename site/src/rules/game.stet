@@ -117,6 +117,11 @@ pub fn Game.front_runners(self) -> List<Size> {
 
   var guests = List<Size>()
   for guest in 0..@party.faces.size {
+    invariant every other in guests { other < guest }
+    invariant every later in 0..guests.size {
+      every earlier in 0..later { guests[earlier] < guests[later] }
+    }
+
     if @is_in_the_running(guest) { guests.push(guest) }
   }
 

@@ -21,7 +21,11 @@ pub fn Portrait.level(self, feature: Feature) -> Level? { @levels[Int(feature)] 
 
 pub fn Portrait.is_blank(self, feature: Feature) -> Bool { @level(feature) is none }
 
-pub fn Portrait.blanks(self) -> List<Feature> { Feature.all.filter(feature => @is_blank(feature)) }
+pub fn Portrait.blanks(self) -> List<Feature> {
+  claim every feature: Feature { result.has(feature) == @is_blank(feature) }
+
+  Feature.all.filter(feature => @is_blank(feature))
+}
 
 pub fn Portrait.drawn(self) -> List<Feature> {
   Feature.all.filter(feature => not @is_blank(feature))
