@@ -6,7 +6,8 @@ only witness. Can Detective Dot pick the thief out of the party from your portra
 1. **Watch the door.** You get one look, of 6, 4 or 2 seconds. At the harder parties there are more
    guests, and they look more alike.
 2. **Pick the closest** of six faces, for six rounds or as many as you like, and then **adjust single
-   features**. You can go back to any draft. The keys 1 to 6 pick, and "How to play" lists the rest.
+   features**. Leave blank what you didn't see. You can go back to any draft. The keys 1 to 6 pick,
+   and "How to play" lists the rest.
 3. **Show Dot.** The ending shows whom she accuses, which features carried it, how close each one
    came, and whether your fiddling made the portrait better or worse.
 
@@ -41,21 +42,25 @@ switch, by its slider and in its round, which leaves it *blank*.
 ## The rules, and what's proved
 
 A face has ten features with seven levels each. The *steps* between two faces are the differences in
-level, added up. Skin, shirts and hats aren't features, so they never count.
+level, added up, and a portrait's blanks add none. Skin, shirts and hats aren't features, so they
+never count.
 
 | Rule | Proved | Only tested |
 |-|-|-|
 | The thief and the lineup are fixed before sketching. | No action in a case changes either. The door is given the thief's own face, skin, shirt and hat. | They're drawn alike at the door, in the lineup and in the casebook, and the face is all in view. |
-| The variations never depend on the true face. | Two witnesses with the same seed who act alike get the same offers, and their desks are given the same things, whatever the party. The seed is drawn at random, once, after the party is made. A round about two features offers all the remaining levels of both, and changes nothing else. | The desks of two different cases show the same faces, words, classes and labels. The six offers all differ, every feature has its round, and later rounds make three small changes in each offer. |
-| Dot uses only the portrait, and declines on a near tie. | The same portrait and lineup give the same finding, whoever the thief is, and she always reaches one. She accuses a guest exactly when everyone else is at least 3 steps further off, with steps counted as above. The thief is "caught" exactly when she accuses them. | What she says, and who's marked in the lineup. |
-| Going back restores a portrait exactly. | No move changes or loses a draft, and turning to one makes its face the portrait. Going back straight after a pick, "Mine is closer" or an adjustment restores the portrait, its round and its six offers. | The buttons, keys and sliders make the right moves, in random sessions beside a plain list of drafts. A released slider always leaves a draft on show, and scrolling over one changes nothing. |
+| The variations never depend on the true face. | Two witnesses with the same seed who act alike get the same offers, and their desks are given the same things, whatever the party. The seed is drawn at random, once, after the party is made. A round about two features offers all the remaining levels of each that isn't blank, and changes nothing else. No offer fills in a blank or makes one, and there are six unless both of the round's features are blank. | The desks of two different cases show the same faces, words, classes and labels. The six offers all differ, even with seven blanks, every feature has its round, and later rounds make three small changes in each offer. |
+| Dot uses only the portrait, and declines on a near tie. | The same portrait and lineup give the same finding, whoever the thief is, and she always reaches one. She accuses a guest exactly when everyone else is at least 3 steps further off, with steps counted as above. The thief is "caught" exactly when she accuses them. The list of guests in a near tie has all who are within 2 steps of the nearest, in order of steps and then of the lineup. | What she says, and who's marked in the lineup. |
+| A blank counts for nobody. | Changing the guests' levels on a portrait's blanks changes nobody's steps, nor whom Dot accuses. A portrait holds no level for a blank, so its old one can't matter. If you're within 2 steps of the thief on what you drew, nobody else is accused. | The lineup and the reports show those steps, and never call a blank spot on or perfect. |
+| A blank can be undone. | A switch makes one draft in the same round, and changes only its own feature. It's refused just when it would make an eighth blank. A blank comes back at the level that it last had on the way to that draft. | The switches, the disabled sliders and the poster's list, in the random sessions and by keyboard. |
+| Going back restores a portrait exactly. | No move changes or loses a draft, and turning to one makes its face the portrait. Going back straight after a pick, "Mine is closer", an adjustment or a switch restores the portrait, blanks included, its round and its offers. | The buttons, keys and sliders make the right moves, in random sessions beside a plain list of drafts. A released slider always leaves a draft on show, and scrolling over one changes nothing. |
 | There's no touching up. | The end of the glimpse and handing in each move a case on by one stage, and nothing else moves it. The drafts can only change while sketching. | The look lasts as long as promised, with or without reduced motion, and the caption and the timer keep step. The thief is painted in the doorway with no message over them, no guest is drawn while you sketch, and Dot gets the portrait that's on show. |
-| Every case is fair. | A portrait without blanks that's within 3 steps of the thief gets them accused, and one within 6 never gets anyone else accused. The starting face gets nobody accused. | Inventing the guests comes to an end, and each is the thief about as often. Both are tried on all 29,997 cases. |
+| Every case is fair. | A portrait without blanks that's within 3 steps of the thief gets them accused, and such a portrait within 6 never gets anyone else accused. The starting face gets nobody accused. | Inventing the guests comes to an end, and each is the thief about as often. Both are tried on all 29,997 cases. |
 | A face looks like its levels. | Nothing. | Each level of each feature is drawn at its own size or color, and each slider moves toward the word at its end. As painted, each step changes the plain face, its hair darkens, its parts grow and its freckles can be counted. Sample faces can be read on every screen. |
 | A step that Dot counts could have been seen. | Nothing. | Each step of hair length changes at least 3% of a small sketch, for all curls and face shapes, with three sizes of ears and three colors. In one of those colors, it's also seen to come further down. 59 thieves, in hats and frosting, each match their own length best. No cut hides a step of the color, curls, eyes, eyebrows or ears, on four awkward faces. |
+| A blank looks like no level. | Nothing. | On three faces, each blank is painted in pencil and differs from all seven levels. It's painted the same whatever level it had. On the plain face, no one blank hides a step of another feature, and nor do three sets of six or seven. Each step of hair length changes 3% of a small sketch with no color or no curls. |
 | A friend's link doesn't give its thief away. | Given a link, the casebook's cards leave out just those with its number and difficulty, and all keep their places. | The link is read from the address, and holds until its own case is started. A hidden card has no face, name or result, and the tally and what's stored don't change. |
-| The ending adds up. | Each feature has one clue, weighed by its own steps, and they're in order of weight. The weights add up to the gap between the two guests described below. Fiddling is credited with just the adjustments that led to the portrait, and picking with the rest of the change. No draft is closer than the one called best. | The sentences, bars and chart show those figures. |
-| Old links and casebooks stay true. | Filing a case counts it once, counts a catch only if there was one, and keeps the newest six. | All 29,997 cases have the guests and the thief that they've always had. A casebook in the first version's form is read, and each finished case is filed once. |
+| The ending adds up. | Each feature has one clue, weighed by its own steps, and they're in order of weight, with the blanks last. The weights add up to the gap between the two guests described below. Fiddling is credited with just the adjustments that led to the portrait, blanks with just the switches, and picking with the rest of the change. Those figures count a blank as level 3. No draft is closer than the one called best. | The sentences, bars and chart show those figures. |
+| Old links and casebooks stay true. | Filing a case counts it once, counts a catch only if there was one, and keeps the newest six. The portrait that's filed has the blanks that were handed in. | All 29,997 cases have the guests and the thief that they've always had. A casebook in the first version's form is read, blanks outlast a reload, and each finished case is filed once. |
 
 **Where the proofs stop.** They're about calls that return. All are in site/src/rules, but for the
 seed's, which is in play.stet and relies on Stet's experimental model of a page. Nothing that's drawn
@@ -91,6 +96,9 @@ and they look only at faces and the doorway.
 - A near tie ends the case. By then you've seen the lineup, so more sketching wouldn't be from memory.
   Dot names every guest who's marked "Maybe", nearest first, with equals in lineup order.
 - The chart's foot numbers every draft if they fit, and otherwise every second, third and so on.
+- In a round with no offers, the key M is "Next round", and S does nothing.
+- A blank's slider hides its thumb, and a double click flips a switch once.
+- If a draft with blanks reaches the top of the chart, that line says "0 off" in place of "perfect".
 - "Fiddling" is the single-feature adjustments that led to the portrait you handed in. Those you went
   back on are charted, but not counted.
 - The clues compare the nearest guest with the runner-up, or with the real thief if Dot accused
@@ -102,9 +110,9 @@ and they look only at faces and the doorway.
 
 | In site/src | What it has |
 |-|-|
-| rules/ | Faces, the party, the variations, the sketchbook and the detective, with their claims. No vars or views |
+| rules/ | Faces, portraits, the party, the variations, the sketchbook and the detective, with their claims. No vars or views |
 | play.stet, keys.stet | The case being played, of which a screen gets only its own part, and the shortcuts |
-| art/ | The cartoon faces, the kitchen and Dot |
+| art/ | The cartoon faces, the pencil marks for blanks, the kitchen and Dot |
 | screens/ | Each screen and panel, with its styles and its page tests |
 | paint/ | The paint tests, and the program that reads their screenshots |
 
