@@ -22,6 +22,19 @@ It's written in Stet, whose pages are experimental. It has only been tried in Ch
     stet prove           # proves the claims
     stet release         # writes the site to site/dist
 
+## Runs of key presses
+
+A *run* is the key presses that you make on one slider before you do anything else. Like a drag, it's
+one adjustment with one draft, and so one dot on the chart.
+
+- Every key that moves the slider counts, and so does a key that's held down. A press at the end of
+  the scale changes nothing.
+- The draft appears at the first press that changes the level, and each later press redraws it and the
+  portrait. While the run is back at the level where it began, it has no draft.
+- A run ends when the focus moves elsewhere on the page, when you drag or tap a slider, or when you
+  make any other move. From then on its draft is as fixed as the rest.
+- A pause doesn't end it, however long.
+
 ## Blanks
 
 Nobody takes in ten features at a glance, and a guess misleads Dot. So each feature has a "Didn't see"
@@ -96,6 +109,9 @@ and they look only at faces and the doorway.
 - A near tie ends the case. By then you've seen the lineup, so more sketching wouldn't be from memory.
   Dot names every guest who's marked "Maybe", nearest first, with equals in lineup order.
 - The chart's foot numbers every draft if they fit, and otherwise every second, third and so on.
+- Visiting another window is only a pause in a run, and so is scrolling with a finger that lands on a
+  slider. Going back by its key ends the run and keeps its draft, as the button does.
+- A key that moves a slider in the middle of a drag leaves the drag so far as a draft, and starts a run.
 - In a round with no offers, the key M is "Next round", and S does nothing.
 - A blank's slider hides its thumb, and a double click flips a switch once.
 - If a draft with blanks reaches the top of the chart, that line says "0 off" in place of "perfect".
