@@ -1,26 +1,31 @@
 // One case, from the glimpse at the door to the accusation.
 import ./detective { Clue, Finding }
-import ./face { Face, Feature }
+import ./face { Face, Feature, Level }
 import ./party { Coloring, Party }
 import ./portrait { Portrait }
 import ./sketchbook { Move, Sketchbook }
 
 pub type Stage = glimpse | sketching | handed_in
 
-pub type Action = lose_sight | sketch(Move) | hand_in
+// A `press` is a key that has moved a slider to a level.
+pub type Action = lose_sight | sketch(Move) | press(Feature, Level) | end_run | hand_in
+
+// A run of key presses on one slider, and the sketchbook as it was before the first of them.
+data Run { feature: Feature, before: Sketchbook }
 
 pub type Game {
   pub readonly party: Party,
   pub readonly book: Sketchbook,
   pub readonly stage: Stage,
+  run: Run?,
 }
 
 // The seed is for the variations. It has to be drawn afresh, and not worked out from the party.
 pub fn Game.new(take party: Party, seed: u32) -> Game {
   claim identical(result.party, party) and identical(result.book, Sketchbook(seed))
-  claim result.stage == :glimpse
+  claim result.stage == :glimpse and result.run is none
 
-  Game { party, book: Sketchbook(seed), stage: :glimpse }
+  Game { party, book: Sketchbook(seed), stage: :glimpse, run: none }
 }
 
 // This is the only way to change a Game. An action that comes at the wrong stage does nothing.
@@ -41,14 +46,31 @@ pub fn Game.act(edit self, action: Action) {
     @stage == if action == :hand_in { Stage.handed_in } else { :sketching }
   }
 
-  // While sketching, every move is made in the sketchbook, and nothing else touches it.
+  // While sketching, every move is made in the sketchbook, and a press is an adjustment that takes
+  // the place of its run's last one. Nothing else touches the sketchbook.
   claim if old @stage == :sketching {
-    identical(@book, if action is :sketch(move) { (old @book).after(move) } else { old @book })
+    identical(@book, match action {
+      :sketch(move) => (old @book).after(move)
+      :press(feature, level) => match old @run {
+        some(run) if run.feature == feature => run.before.after(:adjust(feature, level))
+        else => (old @book).after(:adjust(feature, level))
+      }
+      else => old @book
+    })
   }
 
+  // Anything but another press on its slider ends a run.
+  claim if action is not :press(_, _) { @run is none }
+
+  ongoing = @run.take()
   match (@stage, action) {
     (:glimpse, :lose_sight) => @stage = :sketching
     (:sketching, :sketch(move)) => @book.apply(move)
+    (:sketching, :press(feature, level)) => {
+      before = if ongoing is some(run) and run.feature == feature { run.before } else { @book }
+      @run = Run { feature, before }
+      @book = before.after(:adjust(feature, level))
+    }
     (:sketching, :hand_in) => @stage = :handed_in
     else => {}
   }
@@ -204,9 +226,11 @@ fn after(game: Game, action: Action) -> Game {
 // Two witnesses who act alike have the same drafts and the same offers, whoever the thief is, and
 // their desks are given just the same things.
 pub proof fn sketching_ignores_the_party(one: Game, other: Game, action: Action) {
-  require identical(one.book, other.book) and one.stage == other.stage
+  require identical(one.book, other.book) and identical(one.run, other.run)
+  require one.stage == other.stage
 
   claim identical(after(one, action).book, after(other, action).book)
+  claim identical(after(one, action).run, after(other, action).run)
   claim after(one, action).book.offers() == after(other, action).book.offers()
   claim after(one, action).stage == after(other, action).stage
   claim if one.stage == :sketching { identical(one.screen(), other.screen()) }

@@ -162,7 +162,7 @@ pub fn Sketchbook.lineage(self) -> List<Size> {
   line.reversed()
 }
 
-// This lets a claim speak of what a move would do.
+// Returns the sketchbook as a move would leave it.
 pub fn Sketchbook.after(self, move: Move) -> Sketchbook {
   var next = self
   next.apply(move)
