@@ -128,6 +128,11 @@ pub fn offers(tab: BrowserTab) -> List<Text> {
 
 pub fn slide(tab: BrowserTab, label: Str, level: Int) { tab.type(label, "{level}") }
 
+pub fn press_keys(tab: BrowserTab, label: Str, keys: [Str]) {
+  tab.focus(label)
+  for key in keys { tab.press(key) }
+}
+
 pub fn switch_for(feature: Feature) -> Text { "Didn't see {feature.label.lower_ascii()}" }
 
 // Sets the sliders from top to bottom, which makes a draft for each one that moves. At a ? it turns

@@ -92,7 +92,14 @@ pub fn let_go() {
   if @held is some((feature, level)) { sketch(:adjust(feature, level)) }
 }
 
-// Another finger may still be on a slider, and what it's done is kept.
+pub fn end_run() { act(:end_run) }
+
+// Another finger may still be on a slider, and these two keep what it's done.
+pub fn press(feature: Feature, level: Level) {
+  let_go()
+  act(:press(feature, level))
+}
+
 pub fn switch(feature: Feature) {
   let_go()
   sketch(:switch(feature))

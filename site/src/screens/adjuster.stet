@@ -26,6 +26,23 @@ view Slider(feature: Feature, portrait: Portrait) {
   live level = portrait.level(feature) else middle_level
   live is_blank = portrait.is_blank(feature)
 
+  // The browser doesn't say what moved a slider, but it's whichever was heard from just before.
+  var is_keyed = false
+
+  fn leave() {
+    @is_keyed = false
+
+    // A visit to another window blurs the slider too, but leaves it with the page's focus.
+    has_focus = Window.find("#slider-{feature.name}", "id").any(((_, is_focused)) => is_focused)
+    if not has_focus { play.end_run() }
+  }
+
+  // A tap on the thumb holds nothing, and still ends a run.
+  fn release() {
+    play.let_go()
+    play.end_run()
+  }
+
   <div class="slider slider-{feature.name}">
     <label for="slider-{feature.name}">{feature.label}</label>
     <div class="aside"><Switch portrait={portrait} feature={feature}/></div>
@@ -44,10 +61,15 @@ view Slider(feature: Feature, portrait: Portrait) {
           "{@level + 1} of {top_level + 1}, from {feature.low} to {feature.high}"
         }
       }
-      on.input={play.hold(feature, value)}
+      on.keydown={@is_keyed = true}
+      on.keyup={@is_keyed = false}
+      on.pointerdown={@is_keyed = false}
+      on.pointermove={@is_keyed = false}
+      on.input={if @is_keyed { play.press(feature, value) } else { play.hold(feature, value) }}
       on.change={play.let_go()}
-      on.pointerup={play.let_go()}
+      on.pointerup={release()}
       on.pointercancel={play.drop_held()}
+      on.blur={leave()}
     />
     <small>{feature.high}</small>
   </div>

@@ -1,6 +1,6 @@
 import random
 import test_tabs { BoundingBox, BrowserTab, css, wait }
-import ../helpers { drawn, portrait, slide, start_sketching }
+import ../helpers { drawn, portrait, press_keys, slide, start_sketching }
 
 with test_tabs
 
@@ -206,4 +206,131 @@ test "whatever key interrupts a drag, and wherever it ends, the portrait on show
       expect portrait(tab) == shown and drawn(tab, ".drafts [aria-pressed=true]") == shown
     }
   }
+}
+
+fn drafts(tab: BrowserTab) -> List<Text> {
+  List.filled_by(tab.count(css(".drafts li")), i => drawn(tab, ".drafts li:nth-child({i + 1})"))
+}
+
+// The last of these drafts has to be the open one, on the poster.
+fn expect_drafts(tab: BrowserTab, faces: List<Text>) {
+  expect drafts(tab) == faces and portrait(tab) == faces[faces.size - 1]
+  expect tab.texts(css(".drafts [aria-pressed=true]")) == ["{faces.size}"]
+  expect tab.texts(css(".poster small")) == ["Draft {faces.size}"]
+}
+
+test "a run of presses has one draft, which follows each press" {
+  tab = open_sliders()
+  for face in ["3333334333", "3333335333", "3333336333", "3333336333"] {
+    tab.press_in("Nose", "right")
+    expect_drafts(tab, ["3333333333", face])
+  }
+}
+
+test "every key that moves a slider carries the run on, and other keys don't end it" {
+  tab = open_sliders()
+  for (key, level) in [
+    ("end", 6), ("right", 6), ("down", 5), ("pagedown", 4), ("1", 4), ("home", 0), ("left", 0),
+    ("up", 1), ("shift", 1), ("pageup", 2), ("shift+left", 1),
+  ] {
+    tab.press_in("Nose", key)
+    expect_drafts(tab, ["3333333333", "333333{level}333"])
+  }
+}
+
+test "a run has no draft while it's back where it began" {
+  tab = open_sliders()
+  press_keys(tab, "Nose", ["right", "right", "left", "left"])
+  expect_drafts(tab, ["3333333333"])
+  expect tab.is_disabled("Go back")
+  tab.press("left")
+  expect_drafts(tab, ["3333333333", "3333332333"])
+}
+
+test "each visit to a slider is a run of its own" {
+  tab = open_sliders()
+  press_keys(tab, "Nose", ["right", "right"])
+  press_keys(tab, "Ears", ["left"])
+  press_keys(tab, "Nose", ["left"])
+  expect_drafts(tab, ["3333333333", "3333335333", "3333335323", "3333334323"])
+}
+
+test "moving to another control ends a run, even if nothing is done there" {
+  tab = open_sliders()
+  press_keys(tab, "Nose", ["right", "right", "tab", "shift+tab", "left"])
+  expect_drafts(tab, ["3333333333", "3333335333", "3333334333"])
+}
+
+test "a pause doesn't end a run, and a drag does" {
+  tab = open_sliders()
+  press_keys(tab, "Eyes", ["end"])
+  wait(10s)
+  tab.press("left")
+  _ = perform(tab, each(Gesture.mouse_drag, Gesture.finger_drag, Gesture.tap), "Eyes", 5, 1)
+  press_keys(tab, "Eyes", ["right", "right"])
+  expect_drafts(tab, ["3333333333", "3333533333", "3333133333", "3333333333"])
+}
+
+test "a tap that changes nothing ends a run, and a scroll doesn't" {
+  tab = open_sliders()
+  tab.resize(390, 900)
+  press_keys(tab, "Eyes", ["end", "left"])
+  _ = perform(tab, :scroll, "Eyes", 1, 1)
+  tab.press("left")
+  expect_drafts(tab, ["3333333333", "3333433333"])
+  wait(1s)
+  _ = perform(tab, :tap, "Eyes", 4, 4)
+  tab.press("right")
+  expect_drafts(tab, ["3333333333", "3333433333", "3333533333"])
+}
+
+// This is the event that a slider gets as the window is left.
+test "a visit to another window doesn't end a run" {
+  tab = open_sliders()
+  press_keys(tab, "Nose", ["right"])
+  tab.fire_event("Nose", "blur")
+  tab.hide()
+  wait(1h)
+  tab.show()
+  tab.press("right")
+  expect_drafts(tab, ["3333333333", "3333335333"])
+}
+
+test "a blank comes back at the level where a run ended" {
+  tab = open_sliders()
+  press_keys(tab, "Nose", ["right", "right"])
+  for _ in 0..2 { tab.click("Didn't see nose") }
+  expect_drafts(tab, ["3333333333", "3333335333", "333333?333", "3333335333"])
+}
+
+test "going back by its key undoes a whole run, and keeps its draft" {
+  tab = open_sliders()
+  press_keys(tab, "Nose", ["right", "right", "ctrl+z"])
+  expect portrait(tab) == "3333333333" and tab.value("Nose") == "3"
+  tab.press("left")
+  expect_drafts(tab, ["3333333333", "3333335333", "3333332333"])
+}
+
+test "a drag makes one draft while a key that moves nothing is held" {
+  tab = open_sliders()
+  box = tab.bounding_box("Nose")
+  press_keys(tab, "Nose", ["left"])
+  tab.key_down("a")
+  tab.point_at("Nose", thumb_x(box, 4), box.height / 2.0)
+  tab.pointer_down()
+  for level in [5, 6] {
+    tab.key_repeat("a")
+    tab.point_at("Nose", thumb_x(box, level), box.height / 2.0)
+  }
+
+  tab.pointer_up()
+  expect_drafts(tab, ["3333333333", "3333332333", "3333336333"])
+}
+
+test "a key in the middle of a drag keeps what the drag did" {
+  tab = open_sliders()
+  drag_nose(tab)
+  for _ in 0..2 { tab.press("left") }
+  tab.pointer_up()
+  expect_drafts(tab, ["3333333333", "3333336333", "3333334333"])
 }
