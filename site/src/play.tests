@@ -5,11 +5,14 @@ import ./rules/sketchbook { Offer }
 
 with test_tabs
 
+type Key = left | right | home | end
+
 type Step =
   | pick(offer: Offer, by_key: Bool)
   | keep_mine(by_key: Bool)
   | deal_again(by_key: Bool)
   | adjust(Feature, Level)
+  | run(Feature, keys: List<Key>)
   | switch(Feature)
   | go_back(by_key: Bool)
   | turn_to(place: Int)
@@ -32,6 +35,13 @@ fn with_mark(levels: Str, feature: Feature, mark: Str) -> Text {
 fn last_level(drafts: [ModelDraft], at: Int, feature: Feature) -> Text {
   mark = drafts[at].levels[Int(feature)..Int(feature) + 1]
   if mark == "?" { last_level(drafts, drafts[at].parent, feature) } else { mark }
+}
+
+table level_after(key: Key, level: Int) -> Int {
+  :left  | _ => max(level - 1, 0)
+  :right | _ => min(level + 1, 6)
+  :home  | _ => 0
+  :end   | _ => 6
 }
 
 fn press_or_click(tab: BrowserTab, by_key: Bool, key: Str, button: Str) {
@@ -87,6 +97,18 @@ fn play_beside_model(steps: [Step]) {
           levels = with_mark(mine, feature, "{level}")
           if levels != mine { made = levels }
           slide(tab, feature.label, level)
+        }
+      }
+      :run(feature, keys) => if mine[Int(feature)] != '?' {
+        tab.click("Adjust features")
+        var level = Int(mine[Int(feature)]) - '0'
+        for key in keys {
+          tab.press_in(feature.label, key.name)
+          level = level_after(key, level)
+          levels = with_mark(mine, feature, "{level}")
+          made = if levels != mine { some(levels) } else { none }
+          expect portrait(tab) == levels
+          expect tab.count(css(".drafts li")) == drafts.size + if made is none { 0 } else { 1 }
         }
       }
       :switch(feature) => {
@@ -162,6 +184,24 @@ test "a random session with many blanks agrees with that list too" {
   for _ in 0..30 {
     steps.push(:switch(Feature.all[dice.below(10)]))
     steps.push(random_step(edit dice))
+  }
+
+  play_beside_model(steps)
+}
+
+test "a random session with runs of key presses agrees with that list too" {
+  set_time_limit(120s)
+  var dice = random.new(each(1..=4)), steps = List<Step>()
+  for _ in 0..12 {
+    // So few sliders are used that a run often follows another on the same one.
+    feature = Feature.all[dice.below(3)]
+    var keys = List<Key>()
+    for _ in 0..=dice.below(4) {
+      keys.push(Key.all[dice.below(if dice.chance(0.7) { 2 } else { 4 })])
+    }
+
+    steps.push(:run(feature, keys))
+    steps.push(if dice.chance(0.15) { :switch(feature) } else { random_step(edit dice) })
   }
 
   play_beside_model(steps)

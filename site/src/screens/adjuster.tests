@@ -1,6 +1,6 @@
 import random
 import test_tabs { BoundingBox, BrowserTab, css, wait }
-import ../helpers { drawn, portrait, press_keys, slide, start_sketching }
+import ../helpers { drawn, hand_in, portrait, press_keys, slide, start_sketching }
 
 with test_tabs
 
@@ -333,4 +333,62 @@ test "a key in the middle of a drag keeps what the drag did" {
   for _ in 0..2 { tab.press("left") }
   tab.pointer_up()
   expect_drafts(tab, ["3333333333", "3333336333", "3333334333"])
+}
+
+test "a key that's held down is one adjustment, and Dot is given where it got to" {
+  tab = start_sketching(number: 7, level: "rookie")
+  for _ in 0..6 { tab.click("Mine is closer") }
+  tab.focus("Hair color")
+  tab.key_down("left")
+  for _ in 0..2 { tab.key_repeat("left") }
+
+  // The click alone leaves the focus on the slider, with the run still going.
+  if each(true, false) { tab.click("Show Dot") } else { tab.fire_event("Show Dot", "click") }
+  tab.click("Skip to the answer")
+  expect drawn(tab, ".accusation .poster") == "3033333333"
+  expect tab.is_visible(
+    "It could be Dev, but it could just as well be Ada. I won't accuse anyone on a near tie."
+  )
+  expect tab.count(css(".plot .dot")) == 8
+  expect tab.texts(css(".journey > p")) == [
+    "Picking got you no closer, and your 1 adjustment took you 3 steps closer. "
+      + "No draft was closer than the one you handed in.",
+  ]
+}
+
+test "drawing the thief gives the same drafts and ending by keyboard as by dragging" {
+  set_time_limit(120s)
+  var endings = List<List<Text>>()
+  for by_key in [true, false] {
+    tab = start_sketching(number: 7, level: "rookie")
+    tab.click("Adjust features")
+    for i, level in [2, 0, 0, 1, 6, 5, 3, 1, 2, 1] {
+      label = Feature.all[i].label
+      if by_key {
+        for _ in 0..(level - 3).abs() {
+          tab.press_in(label, if level < 3 { "left" } else { "right" })
+        }
+      } else {
+        _ = perform(tab, :mouse_drag, label, 3, level)
+      }
+    }
+
+    expect_drafts(tab, [
+      "3333333333", "2333333333", "2033333333", "2003333333", "2001333333", "2001633333",
+      "2001653333", "2001653133", "2001653123", "2001653121",
+    ])
+    hand_in(tab)
+    tab.click("Skip to the answer")
+    expect tab.texts(css("h1")) == ["Caught! Dev took the cake."]
+    expect tab.count(css(".plot .dot")) == 10
+    expect tab.texts(css(".journey > :is(h2, p)")) == [
+      "Fiddling made it better",
+      "Picking got you no closer, and your 9 adjustments took you 19 steps closer. "
+        + "No draft was closer than the one you handed in.",
+    ]
+    endings.push(tab.texts(css("main")))
+    tab.close()
+  }
+
+  expect endings[0] == endings[1]
 }
