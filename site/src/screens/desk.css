@@ -18,7 +18,7 @@
 .actions button { flex: 1 1 auto; min-height: 2.9rem; }
 
 .tools { --dot-size: 3.6rem; display: grid; gap: 0.6rem; padding-top: 0.4rem; }
-.tools :global([role="tab"]) { flex: 1; justify-content: center; font-weight: 700; }
+.tools :global([role="tab"]) { flex: 1; justify-content: center; font-weight: 700; white-space: normal; }
 .tools :global([role="tabpanel"]) { padding: 0; }
 
 /* The note about too many blanks is pinned to the window's foot. */
@@ -62,4 +62,10 @@
 
   /* A control that gets the focus is scrolled clear of the easel, which is pinned over it. */
   .easel ~ :global(section) :global(:is(button, input)) { scroll-margin-top: calc(var(--poster-width) * 1.1 + 5rem + var(--strip, 0rem)); }
+}
+
+/* Smaller labels keep the tabs on one line. In a font that's too wide even so, they wrap. */
+@media (width < 24rem) {
+  .tools :global([role="tablist"]) { gap: 0.5rem; }
+  .tools :global([role="tab"]) { font-size: 0.85rem; }
 }

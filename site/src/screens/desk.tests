@@ -82,3 +82,16 @@ test "tabbing back up the sliders doesn't hide them behind the portrait" {
   expect tab.is_focused("Eyebrows")
   expect not tab.bounding_box("Eyebrows").overlaps(tab.bounding_box(css(".easel")))
 }
+
+test "both tabs' labels show whole on a small phone, whichever is chosen" {
+  set_time_limit(120s)
+  tab = start_sketching()
+  for width in [320, 340, 360] {
+    tab.resize(width, 640)
+    for label in ["Adjust features", "Pick the closest"] {
+      tab.click(label)
+      expect tab.texts(css("[role=tab]")) == ["Pick the closest", "Adjust features"]
+      expect not tab.overflows_horizontally(css("html, .tools, [role=tablist], [role=tab]"))
+    }
+  }
+}
