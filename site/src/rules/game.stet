@@ -19,6 +19,17 @@ pub type Game {
   pub readonly stage: Stage,
   run: Run?,
 }
+  // A run has added one draft at most, and has changed only its own feature's level.
+  claim if @run is some(run) {
+    0 <= @book.drafts.size - run.before.drafts.size <= 1
+      and (every i, draft in run.before.drafts { @book.drafts[i] == draft })
+      and every feature: Feature {
+        @book.portrait().level(feature) == run.before.portrait().level(feature)
+          or (feature == run.feature
+            and not @book.portrait().is_blank(feature)
+            and not run.before.portrait().is_blank(feature))
+      }
+  }
 
 // The seed is for the variations. It has to be drawn afresh, and not worked out from the party.
 pub fn Game.new(take party: Party, seed: u32) -> Game {
@@ -59,7 +70,16 @@ pub fn Game.act(edit self, action: Action) {
     })
   }
 
-  // Anything but another press on its slider ends a run.
+  // A press moves just its own feature of the portrait that's on show.
+  claim if old @stage == :sketching and action is :press(feature, level) {
+    @book.portrait() == (old @book).portrait().adjusted(feature, level)
+  }
+
+  // No draft is ever changed or lost, but for the one that a run has made and is still making.
+  claim every i in 0..settled_count(old self) { @book.drafts.get(i) == (old @book).drafts[i] }
+  claim settled_count(self) >= settled_count(old self) >= (old @book).drafts.size - 1
+
+  // Anything but a press ends a run.
   claim if action is not :press(_, _) { @run is none }
 
   ongoing = @run.take()
@@ -74,6 +94,11 @@ pub fn Game.act(edit self, action: Action) {
     (:sketching, :hand_in) => @stage = :handed_in
     else => {}
   }
+}
+
+// How many drafts there are, without that of a run that's still going.
+spec fn settled_count(game: Game) -> Int {
+  if game.run is some(run) { run.before.drafts.size } else { game.book.drafts.size }
 }
 
 // What can be seen through the door, and for how long.
@@ -221,6 +246,29 @@ fn after(game: Game, action: Action) -> Game {
   var next = game
   next.act(action)
   next
+}
+
+// Only a run's last press leaves any trace, so a run of any length is the same as that press alone.
+pub proof fn a_press_replaces_the_one_before(
+  game: Game,
+  feature: Feature,
+  first: Level,
+  last: Level,
+) {
+  claim identical(
+    after(after(game, :press(feature, first)), :press(feature, last)),
+    after(game, :press(feature, last)),
+  )
+}
+
+// And once it's ended, a run of one press leaves the whole case as a drag to that level does.
+pub proof fn a_run_is_one_drag(game: Game, feature: Feature, level: Level) {
+  require game.run?.feature != feature
+
+  claim identical(
+    after(after(game, :press(feature, level)), :end_run),
+    after(game, :sketch(:adjust(feature, level))),
+  )
 }
 
 // Two witnesses who act alike have the same drafts and the same offers, whoever the thief is, and
