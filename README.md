@@ -65,7 +65,8 @@ never count.
 | Dot uses only the portrait, and declines on a near tie. | The same portrait and lineup give the same finding, whoever the thief is, and she always reaches one. She accuses a guest exactly when everyone else is at least 3 steps further off, with steps counted as above. The thief is "caught" exactly when she accuses them. The list of guests in a near tie has all who are within 2 steps of the nearest, in order of steps and then of the lineup. | What she says, and who's marked in the lineup. |
 | A blank counts for nobody. | Changing the guests' levels on a portrait's blanks changes nobody's steps, nor whom Dot accuses. A portrait holds no level for a blank, so its old one can't matter. If you're within 2 steps of the thief on what you drew, nobody else is accused. | The lineup and the reports show those steps, and never call a blank spot on or perfect. |
 | A blank can be undone. | A switch makes one draft in the same round, and changes only its own feature. It's refused just when it would make an eighth blank. A blank comes back at the level that it last had on the way to that draft. | The switches, the disabled sliders and the poster's list, in the random sessions and by keyboard. |
-| Going back restores a portrait exactly. | No move changes or loses a draft, and turning to one makes its face the portrait. Going back straight after a pick, "Mine is closer", an adjustment or a switch restores the portrait, blanks included, its round and its offers. | The buttons, keys and sliders make the right moves, in random sessions beside a plain list of drafts. A released slider always leaves a draft on show, and scrolling over one changes nothing. |
+| Going back restores a portrait exactly. | No draft is changed or lost, but for that of a run that's still going, and turning to one makes its face the portrait. Going back straight after a pick, "Mine is closer", an adjustment or a switch restores the portrait, blanks included, its round and its offers. | The buttons, keys and sliders make the right moves, in random sessions beside a plain list of drafts. A released slider always leaves a draft on show, and scrolling over one changes nothing. |
+| A run of key presses is one adjustment. | However many presses it has, a run leaves the same drafts as one drag to its last level, and once it's ended the whole case is the same. Each press moves just its own feature of the open draft, which is the one that Dot is given. Any other move ends the run. | Which keys, pointers and changes of focus carry a run on or end it. The poster and the drafts follow each press, and one thief gets the same ending by keyboard as by dragging. |
 | There's no touching up. | The end of the glimpse and handing in each move a case on by one stage, and nothing else moves it. The drafts can only change while sketching. | The look lasts as long as promised, with or without reduced motion, and the caption and the timer keep step. The thief is painted in the doorway with no message over them, no guest is drawn while you sketch, and Dot gets the portrait that's on show. |
 | Every case is fair. | A portrait without blanks that's within 3 steps of the thief gets them accused, and such a portrait within 6 never gets anyone else accused. The starting face gets nobody accused. | Inventing the guests comes to an end, and each is the thief about as often. Both are tried on all 29,997 cases. |
 | A face looks like its levels. | Nothing. | Each level of each feature is drawn at its own size or color, and each slider moves toward the word at its end. As painted, each step changes the plain face, its hair darkens, its parts grow and its freckles can be counted. Sample faces can be read on every screen. |
@@ -111,6 +112,7 @@ and they look only at faces and the doorway.
 - The chart's foot numbers every draft if they fit, and otherwise every second, third and so on.
 - Visiting another window is only a pause in a run, and so is scrolling with a finger that lands on a
   slider. Going back by its key ends the run and keeps its draft, as the button does.
+- Two drags of one slider are two drafts. To get the same by keyboard, leave the slider in between.
 - A key that moves a slider in the middle of a drag leaves the drag so far as a draft, and starts a run.
 - In a round with no offers, the key M is "Next round", and S does nothing.
 - A blank's slider hides its thumb, and a double click flips a switch once.
