@@ -56,30 +56,32 @@ switch, by its slider and in its round, which leaves it *blank*.
 
 A face has ten features with seven levels each. The *steps* between two faces are the differences in
 level, added up, and a portrait's blanks add none. Skin, shirts and hats aren't features, so they
-never count.
+never count. The *offers* are the six faces that a round lets you pick from.
 
 | Rule | Proved | Only tested |
 |-|-|-|
-| The thief and the lineup are fixed before sketching. | No action in a case changes either. The door is given the thief's own face, skin, shirt and hat. | They're drawn alike at the door, in the lineup and in the casebook, and the face is all in view. |
-| The variations never depend on the true face. | Two witnesses with the same seed who act alike get the same offers, and their desks are given the same things, whatever the party. The seed is drawn at random, once, after the party is made. A round about two features offers all the remaining levels of each that isn't blank, and changes nothing else. No offer fills in a blank or makes one, and there are six unless both of the round's features are blank. | The desks of two different cases show the same faces, words, classes and labels. The six offers all differ, even with seven blanks, every feature has its round, and later rounds make three small changes in each offer. |
-| Dot uses only the portrait, and declines on a near tie. | The same portrait and lineup give the same finding, whoever the thief is, and she always reaches one. She accuses a guest exactly when everyone else is at least 3 steps further off, with steps counted as above. The thief is "caught" exactly when she accuses them. The list of guests in a near tie has all who are within 2 steps of the nearest, in order of steps and then of the lineup. | What she says, and who's marked in the lineup. |
-| A blank counts for nobody. | Changing the guests' levels on a portrait's blanks changes nobody's steps, nor whom Dot accuses. A portrait holds no level for a blank, so its old one can't matter. If you're within 2 steps of the thief on what you drew, nobody else is accused. | The lineup and the reports show those steps, and never call a blank spot on or perfect. |
+| The thief and the lineup are fixed before sketching. | Nothing that you do in a case changes either. The guest at the door has the thief's own face, skin, shirt and hat. | They're drawn alike at the door, in the lineup and in the casebook, and the face is all in view. |
+| The variations never depend on the true face. | The offers depend only on your moves and on one random number, which is drawn after the guests and the thief are settled. A round about two features offers all six remaining levels of each one that isn't blank, and changes nothing else. No offer fills in a blank or makes one, and there are six unless both of the round's features are blank. | With the same moves and random number, two different cases have the same sketching screen. The six offers all differ, even with seven blanks, every feature has its round, and later rounds make three small changes in each offer. |
+| Dot uses only the portrait, and declines on a near tie. | She always reaches a verdict, and it's the same for the same portrait and lineup, whoever the thief is. She accuses a guest exactly when everyone else is at least 3 steps further off. The thief is "caught" exactly when she accuses them. A near tie takes in everyone within 2 steps of the nearest guest, nearest first, with equals in lineup order. | What she says, and who's marked in the lineup. |
+| A blank counts for nobody. | Changing the guests' levels on a portrait's blanks changes nobody's steps, nor whom Dot accuses. The level that a feature had before you blanked it doesn't count either. | The lineup and the reports show those steps, and never call a blank spot on or perfect. |
 | A blank can be undone. | A switch makes one draft in the same round, and changes only its own feature. It's refused just when it would make an eighth blank. A blank comes back at the level that it last had on the way to that draft. | The switches, the disabled sliders and the poster's list, in the random sessions and by keyboard. |
-| Going back restores a portrait exactly. | No draft is changed or lost, but for that of a run that's still going, and turning to one makes its face the portrait. Going back straight after a pick, "Mine is closer", an adjustment or a switch restores the portrait, blanks included, its round and its offers. | The buttons, keys and sliders make the right moves, in random sessions beside a plain list of drafts. A released slider always leaves a draft on show, and scrolling over one changes nothing. |
-| A run of key presses is one adjustment. | However many presses it has, a run leaves the same drafts as one drag to its last level, and once it's ended the whole case is the same. Each press moves just its own feature of the open draft, which is the one that Dot is given. Any other move ends the run. | Which keys, pointers and changes of focus carry a run on or end it. The poster and the drafts follow each press, and one thief gets the same ending by keyboard as by dragging. |
-| There's no touching up. | The end of the glimpse and handing in each move a case on by one stage, and nothing else moves it. The drafts can only change while sketching. | The look lasts as long as promised, with or without reduced motion, and the caption and the timer keep step. The thief is painted in the doorway with no message over them, no guest is drawn while you sketch, and Dot gets the portrait that's on show. |
-| Every case is fair. | A portrait without blanks that's within 3 steps of the thief gets them accused, and such a portrait within 6 never gets anyone else accused. The starting face gets nobody accused. | Inventing the guests comes to an end, and each is the thief about as often. Both are tried on all 29,997 cases. |
+| Going back restores a portrait exactly. | Choosing a draft makes its face the portrait. No draft is changed or lost, except that a run redraws or drops its own until it ends. Going back straight after a pick, "Mine is closer", an adjustment or a switch restores the portrait, blanks included, its round and its offers. | The buttons, keys and sliders make the right moves, in random sessions beside a plain list of drafts. A released slider always leaves a draft on show, and scrolling over one with one finger changes nothing. |
+| A run of key presses is one adjustment. | A run of any length has the same effect as one drag to its last level. Each press changes just its own feature of the portrait that Dot will be given. Any other move ends the run. | Which keys, pointers and changes of focus carry a run on or end it. The poster and the drafts follow each press, and one thief gets the same ending by keyboard as by dragging. |
+| There's no touching up. | A case goes from the look to sketching to the ending, and never back. Only the end of the look and handing in move it on. The drafts can only change while you sketch. | The look lasts as long as promised, with or without reduced motion, and the caption and the timer keep step. The thief is painted in the doorway with no message over them, no guest is drawn while you sketch, and Dot gets the portrait that's on show. |
+| Every case is fair. | With no blanks, a portrait within 3 steps of the thief catches them, one within 6 gets nobody else accused, and the starting face gets nobody accused. With blanks there's just one promise: within 2 steps on what you drew, nobody else is accused. | Inventing the guests comes to an end, and each is the thief about as often. Both are tried on all 29,997 cases. |
 | A face looks like its levels. | Nothing. | Each level of each feature is drawn at its own size or color, and each slider moves toward the word at its end. As painted, each step changes the plain face, its hair darkens, its parts grow and its freckles can be counted. Sample faces can be read on every screen. |
 | A step that Dot counts could have been seen. | Nothing. | Each step of hair length changes at least 3% of a small sketch, for all curls and face shapes, with three sizes of ears and three colors. In one of those colors, it's also seen to come further down. 59 thieves, in hats and frosting, each match their own length best. No cut hides a step of the color, curls, eyes, eyebrows or ears, on four awkward faces. |
 | A blank looks like no level. | Nothing. | On three faces, each blank is painted in pencil and differs from all seven levels. It's painted the same whatever level it had. On the plain face, no one blank hides a step of another feature, and nor do three sets of six or seven. Each step of hair length changes 3% of a small sketch with no color or no curls. |
-| A friend's link doesn't give its thief away. | Given a link, the casebook's cards leave out just those with its number and difficulty, and all keep their places. | The link is read from the address, and holds until its own case is started. A hidden card has no face, name or result, and the tally and what's stored don't change. |
-| The ending adds up. | Each feature has one clue, weighed by its own steps, and they're in order of weight, with the blanks last. The weights add up to the gap between the two guests described below. Fiddling is credited with just the adjustments that led to the portrait, blanks with just the switches, and picking with the rest of the change. Those figures count a blank as level 3. No draft is closer than the one called best. | The sentences, bars and chart show those figures. |
-| Old links and casebooks stay true. | Filing a case counts it once, counts a catch only if there was one, and keeps the newest six. The portrait that's filed has the blanks that were handed in. | All 29,997 cases have the guests and the thief that they've always had. A casebook in the first version's form is read, blanks outlast a reload, and each finished case is filed once. |
+| A friend's link doesn't give its thief away. | The casebook hides just the cards with the link's number and difficulty, and every card keeps its place. | The link is read from the address, and holds until its own case is started. A hidden card has no face, name or result, and the tally and what's stored don't change. |
+| The ending adds up. | Each feature has one clue, which is how many steps it favors the nearest guest over the runner-up, or over the thief after a wrong accusation. The clues add up to the gap between those two. Those that most favor the nearest guest come first, and blanks come last. | The sentences and bars show those figures. |
+| The chart says whether fiddling helped. | Of the changes that led to your portrait, adjustments are credited to fiddling, switches to blanks, and the rest to picking. No draft is closer than the one called best. All of this counts a blank as level 3, so by Dot's count another draft may be closer. | The drafts are measured against the thief, and the sentences and the chart show those figures. |
+| Old links and casebooks stay true. | Only how a new case is filed. It adds one case to the tally, and one catch if the thief was caught. The newest six portraits are kept as they were handed in, blanks included. | All 29,997 cases have the guests and the thief that they've always had. A casebook in the first version's form is read, blanks outlast a reload, and each finished case is filed once. |
 
-**Where the proofs stop.** They're about calls that return. All are in site/src/rules, but for the
-seed's, which is in play.stet and relies on Stet's experimental model of a page. Nothing that's drawn
-is proved, and nor is the rest of play.stet, which hands each screen its part of the case and passes
-the moves back.
+**Where the proofs stop.** They cover the rules in site/src/rules, and not the page around them. So
+it's only tested that a click, key or touch makes the right move, that the screens show the rules'
+answers, and that the casebook is saved and read back. REVIEWS.md lists the known bugs there. Apart
+from Dot's verdict and dealing the offers, nothing is proved to finish without an error. The proof
+about the offers' random number is in play.stet, and relies on Stet's experimental model of a page.
 
 **The compiler checks** that no screen can read the case directly, that only play.stet and the
 casebook can invent a party from a number, and that only the first and last screens can start a case.
