@@ -1,5 +1,5 @@
 // Steps that the page tests share.
-import test_tabs { BrowserTab, css, open_tab, wait }
+import test_tabs { BrowserTab, css, open_blank_tab, open_tab, wait }
 import ./rules/face { Face, Feature, Level, plain_face }
 import ./rules/portrait { Portrait }
 
@@ -118,6 +118,77 @@ pub fn start_sketching(number: Int = 7, level: Str = "legend") -> BrowserTab {
   tab = start_case(number, level)
   wait(10s)
   tab
+}
+
+pub type Hand = finger | mouse
+
+// Begins to sketch rookie case 7 in a window of this size, which has a touch screen for a finger.
+pub fn start_on_screen(hand: Hand, width: Int, height: Int = 800) -> BrowserTab {
+  tab = open_blank_tab()
+  if hand == :finger { tab.add_touch_screen() }
+  tab.resize(width, height)
+  tab.visit("/?case=7&level=rookie")
+  tab.set_frame_rate(10)
+  tab.click("Watch the door")
+  wait(10s)
+  tab
+}
+
+// A point of the window. A step that's aimed at one gets whatever is there by then.
+pub data Spot { x: F64, y: F64 }
+
+pub fn middle_of(tab: BrowserTab, target: Str) -> Spot {
+  box = tab.bounding_box(target)
+  Spot { x: box.x + box.width / 2.0, y: box.y + box.height / 2.0 }
+}
+
+pub fn scrolled(tab: BrowserTab) -> F64 { -tab.bounding_box(css("html")).y }
+
+pub fn point_to(tab: BrowserTab, spot: Spot) {
+  tab.point_at(css("html"), spot.x, spot.y + scrolled(tab))
+}
+
+pub fn land_at(tab: BrowserTab, spot: Spot, finger: Int = 1) {
+  tab.finger_down(css("html"), spot.x, spot.y + scrolled(tab), finger: finger)
+}
+
+pub fn press_at(tab: BrowserTab, hand: Hand, spot: Spot) {
+  if hand == :finger {
+    land_at(tab, spot)
+    tab.finger_up()
+  } else {
+    point_to(tab, spot)
+    tab.pointer_down()
+    tab.pointer_up()
+  }
+}
+
+pub fn double_press_at(tab: BrowserTab, hand: Hand, spot: Spot, gap: Duration = 150ms) {
+  if hand == :finger {
+    press_at(tab, hand, spot)
+    wait(gap)
+    press_at(tab, hand, spot)
+  } else {
+    point_to(tab, spot)
+    tab.double_click(css("html"))
+  }
+}
+
+// Where a level is on a slider's track. The thumb's middle stops 12 pixels short of each end.
+pub fn track_at(tab: BrowserTab, label: Str, level: Int) -> Spot {
+  box = tab.bounding_box(label)
+  Spot { x: box.x + 12.0 + (box.width - 24.0) * F64(level) / 6.0, y: box.y + box.height / 2.0 }
+}
+
+// The portrait has to be the last of `count` drafts, and any sliders have to show it.
+pub fn expect_last_draft(tab: BrowserTab, face: Str, count: Int) {
+  expect portrait(tab) == face
+  expect tab.texts(css(".poster small")) == ["Draft {count}"]
+  expect tab.count(css(".drafts li")) == count
+  if tab.count(css(".slider")) == 0 { return }
+  for i, feature in Feature.all {
+    if face[i] != '?' { expect tab.value(feature.label) == face[i..i + 1] }
+  }
 }
 
 pub fn portrait(tab: BrowserTab) -> Text { drawn(tab, ".easel") }
