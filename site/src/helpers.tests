@@ -142,14 +142,24 @@ pub fn middle_of(tab: BrowserTab, target: Str) -> Spot {
   Spot { x: box.x + box.width / 2.0, y: box.y + box.height / 2.0 }
 }
 
-pub fn scrolled(tab: BrowserTab) -> F64 { -tab.bounding_box(css("html")).y }
+// A step has to name an element, so this is the one that holds whatever can be pressed.
+fn surface(tab: BrowserTab) -> Text {
+  css(if tab.count(css("dialog[open]")) > 0 { "dialog[open]" } else { "html" })
+}
 
 pub fn point_to(tab: BrowserTab, spot: Spot) {
-  tab.point_at(css("html"), spot.x, spot.y + scrolled(tab))
+  box = tab.bounding_box(surface(tab))
+  tab.point_at(surface(tab), spot.x - box.x, spot.y - box.y)
 }
 
 pub fn land_at(tab: BrowserTab, spot: Spot, finger: Int = 1) {
-  tab.finger_down(css("html"), spot.x, spot.y + scrolled(tab), finger: finger)
+  box = tab.bounding_box(surface(tab))
+  tab.finger_down(surface(tab), spot.x - box.x, spot.y - box.y, finger: finger)
+}
+
+pub fn slide_to(tab: BrowserTab, spot: Spot, finger: Int = 1) {
+  box = tab.bounding_box(surface(tab))
+  tab.finger_move(surface(tab), spot.x - box.x, spot.y - box.y, finger: finger)
 }
 
 pub fn press_at(tab: BrowserTab, hand: Hand, spot: Spot) {
@@ -170,7 +180,7 @@ pub fn double_press_at(tab: BrowserTab, hand: Hand, spot: Spot, gap: Duration = 
     press_at(tab, hand, spot)
   } else {
     point_to(tab, spot)
-    tab.double_click(css("html"))
+    tab.double_click(surface(tab))
   }
 }
 
