@@ -22,6 +22,15 @@ It's written in Stet, whose pages are experimental. It has only been tried in Ch
     stet prove           # proves the claims
     stet release         # writes the site to site/dist
 
+## Stray clicks and touches
+
+A slider moves only when you tap it, drag along it or use a key on it.
+
+- A quick series of clicks or taps answers one round. If a slider comes under the pointer meanwhile,
+  the rest of the series leaves it alone, though a finger can still drag along it.
+- The browser says which clicks are a series. For a slider, taps are one if each lands within half a
+  second and 30 pixels of where the last one lifted.
+
 ## Runs of key presses
 
 A *run* is the key presses that you make on one slider before you do anything else. Like a drag, it's
@@ -132,6 +141,7 @@ and they look only at faces and the doorway.
 |-|-|
 | rules/ | Faces, portraits, the party, the variations, the sketchbook and the detective, with their claims. No vars or views |
 | play.stet, keys.stet | The case being played, of which a screen gets only its own part, and the shortcuts |
+| presses.stet | Which clicks and touches weren't meant for what they landed on |
 | art/ | The cartoon faces, the pencil marks for blanks, the kitchen and Dot |
 | screens/ | Each screen and panel, with its styles and its page tests |
 | paint/ | The paint tests, and the program that reads their screenshots |

@@ -4,6 +4,7 @@ import widgets/dialog
 import ./art/pencil { Hatching }
 import ./keys
 import ./play
+import ./presses
 import ./rules/game
 import ./screens/challenge { BrowserCopier, Copier }
 import ./screens/desk { Desk }
@@ -35,7 +36,7 @@ view Page() {
     await router.ask_before_leaving("Leave this case? Your drafts will be thrown away.")
   }
 
-  <div class="page light" on.keydown={keys.press(event)}>
+  <div class="page light" on.mount={presses.follow()} on.pointerdown={presses.begin(event)} on.pointerup={presses.end(event)} on.keydown={keys.press(event)}>
     <Header/>
     <main id="screen" tabindex="-1">
       match play.screen {

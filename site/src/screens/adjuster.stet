@@ -1,7 +1,9 @@
 // A slider for each feature.
+import browser
 import ../art/dot { DotSays }
 import ../play
-import ../rules/face { Feature, middle_level, top_level }
+import ../presses
+import ../rules/face { Feature, Level, middle_level, top_level }
 import ../rules/portrait { Portrait }
 import ./blanks { Limit, Switch }
 
@@ -22,6 +24,8 @@ pub view Adjuster(portrait: Portrait) {
 }
 
 view Slider(feature: Feature, portrait: Portrait) {
+  live id: HtmlName = "slider-{feature.name}"
+
   // A blank's slider has no thumb to be seen, so it doesn't matter where that rests.
   live level = portrait.level(feature) else middle_level
   live is_blank = portrait.is_blank(feature)
@@ -29,11 +33,27 @@ view Slider(feature: Feature, portrait: Portrait) {
   // The browser doesn't say what moved a slider, but it's whichever was heard from just before.
   var is_keyed = false
 
+  // Stet wouldn't move the thumb until the finger had lifted.
+  fn put_thumb_back() {
+    input = document.get_element_by_id(@id)?.as<HTMLInputElement>() else return
+    input.value = "{@level}"
+  }
+
+  fn move_to(asked: Level) {
+    if @is_keyed {
+      play.press(feature, asked)
+    } else if presses.has_stray_finger(@id) {
+      put_thumb_back()
+    } else {
+      play.hold(feature, asked)
+    }
+  }
+
   fn leave() {
     @is_keyed = false
 
     // A visit to another window blurs the slider too, but leaves it with the page's focus.
-    has_focus = Window.find("#slider-{feature.name}", "id").any(((_, is_focused)) => is_focused)
+    has_focus = Window.find("#{@id}", "id").any(((_, is_focused)) => is_focused)
     if not has_focus { play.end_run() }
   }
 
@@ -44,12 +64,12 @@ view Slider(feature: Feature, portrait: Portrait) {
   }
 
   <div class="slider slider-{feature.name}">
-    <label for="slider-{feature.name}">{feature.label}</label>
+    <label for={@id}>{feature.label}</label>
     <div class="aside"><Switch portrait={portrait} feature={feature}/></div>
     <small>{feature.low}</small>
     <input
       type="range"
-      id="slider-{feature.name}"
+      id={@id}
       min="0"
       max={top_level}
       value={@level}
@@ -65,7 +85,7 @@ view Slider(feature: Feature, portrait: Portrait) {
       on.keyup={@is_keyed = false}
       on.pointerdown={@is_keyed = false}
       on.pointermove={@is_keyed = false}
-      on.input={if @is_keyed { play.press(feature, value) } else { play.hold(feature, value) }}
+      on.input={move_to(value)}
       on.change={play.let_go()}
       on.pointerup={release()}
       on.pointercancel={play.drop_held()}

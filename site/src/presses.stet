@@ -1,0 +1,94 @@
+// A slider jumps to any press that lands on it, and the browser never asks whether that was meant.
+// This follows the presses all over the page, to tell which are strays.
+import browser
+
+// The browser counts a mouse's clicks, but not taps on a slider. So a tap carries on a series if it
+// lands within this many milliseconds and pixels of where the last press ended.
+const series_pause = 500.0
+const series_reach = 30.0
+
+// A finger has to go this many pixels before its direction means anything.
+const wobble = 15.0
+
+data Spot { x: F64, y: F64 }
+
+fn spot_of(touch: Touch) -> Spot { Spot { x: touch.client_x, y: touch.client_y } }
+
+fn Spot.distance(self, other: Spot) -> F64 { (@x - other.x).hypot(@y - other.y) }
+
+// What a finger is doing. One that's `doubtful` can't be a tap, but may yet turn into a drag.
+type Intent = tap | doubtful | drag | stray
+
+data Finger { id: Int, target: browser.Element, landed: Spot, intent: Intent }
+
+var fingers = List<Finger>()
+
+// Where and when the last press ended, and whether the one since came hard on its heels.
+var last_end: (Spot, F64)? = none
+var is_quick_return = false
+
+// What the first press of the latest series landed on.
+var series_target: browser.Element? = none
+
+// Whether a finger is on this control that's neither tapping it nor dragging along it.
+pub fn has_stray_finger(id: Str) -> Bool {
+  @fingers.any(finger => {
+    finger.intent is :doubtful | :stray and finger.target.is_connected and finger.target.id == id
+  })
+}
+
+// Notes a press. Returns whether it carries on a series that began on something else, which it
+// has only landed on because the page changed under it.
+fn is_misplaced(target: browser.Element, is_repeat: Bool) -> Bool {
+  if not is_repeat { @series_target = target }
+  @series_target != target
+}
+
+pub fn begin(press: PointerEvent) {
+  @is_quick_return = @last_end is some((spot, time))
+    and press.time_stamp - time < series_pause
+    and spot.distance(Spot { x: press.client_x, y: press.client_y }) < series_reach
+}
+
+pub fn end(press: PointerEvent) {
+  @last_end = (Spot { x: press.client_x, y: press.client_y }, press.time_stamp)
+}
+
+fn press_mouse(press: MouseEvent) {
+  target = press.target_element else return
+  if is_misplaced(target, press.detail > 1) { press.prevent_default() }
+}
+
+fn land(event: TouchEvent) {
+  forget_lifted(event)
+  target = event.target_element else return
+  intent = if is_misplaced(target, @is_quick_return) { Intent.doubtful } else { :tap }
+  for touch in event.changed_touches {
+    @fingers.push(Finger { id: touch.identifier, target, landed: spot_of(touch), intent })
+  }
+}
+
+fn slide(event: TouchEvent) {
+  for touch in event.changed_touches {
+    edit finger = @fingers.first_where(finger => finger.id == touch.identifier) else continue
+    (from, to) = (finger.landed, spot_of(touch))
+    if finger.intent != :doubtful or from.distance(to) < wobble { continue }
+    finger.intent = if (to.x - from.x).abs() > (to.y - from.y).abs() { :drag } else { :stray }
+  }
+}
+
+// A finger isn't heard to lift if what it landed on has gone, so this goes by those still down.
+fn forget_lifted(event: TouchEvent) {
+  changed = event.changed_touches.map(touch => touch.identifier)
+  down = event.touches.map(touch => touch.identifier)
+  @fingers.retain(finger => down.has(finger.id) and not changed.has(finger.id))
+}
+
+// These listeners last as long as the task or the element that calls this.
+pub fn follow() {
+  document.on_mousedown(event => press_mouse(event), capture: true)
+  document.on_touchstart(event => land(event), capture: true, passive: true)
+  document.on_touchmove(event => slide(event), capture: true, passive: true)
+  document.on_touchend(event => forget_lifted(event), capture: true, passive: true)
+  document.on_touchcancel(event => forget_lifted(event), capture: true, passive: true)
+}
