@@ -151,3 +151,35 @@ test "quick presses that are meant for the sliders all count" {
 
   expect_last_draft(tab, "3613333333", 11)
 }
+
+fn open_sliders() -> BrowserTab {
+  tab = start_on_screen(:finger, 390)
+  tab.click("Adjust features")
+  wait(1s)
+  tab
+}
+
+fn Spot.moved(self, right: F64, down: F64) -> Spot { Spot { x: @x + right, y: @y + down } }
+
+test "a pinch or a scroll with two fingers changes nothing" {
+  set_time_limit(120s)
+  tab = open_sliders()
+  words = middle_of(tab, css("label", text: "Face shape"))
+  first = track_at(tab, "Hair color", 5)
+  (second, first_down, second_down) = each(
+    (words, -50.0, 50.0),
+    (track_at(tab, "Face shape", 1), -50.0, 50.0),
+    (words, 0.0, 50.0),
+    (words, -80.0, -80.0),
+  )
+
+  land_at(tab, first)
+  land_at(tab, second, finger: 2)
+  for share in [0.5, 1.0] {
+    slide_to(tab, first.moved(0.0, first_down * share))
+    slide_to(tab, second.moved(0.0, second_down * share), finger: 2)
+  }
+
+  for finger in [1, 2] { tab.finger_up(finger: finger) }
+  expect_last_draft(tab, "3333333333", 1)
+}
