@@ -36,7 +36,13 @@ view Page() {
     await router.ask_before_leaving("Leave this case? Your drafts will be thrown away.")
   }
 
-  <div class="page light" on.mount={presses.follow()} on.pointerdown={presses.begin(event)} on.pointerup={presses.end(event)} on.keydown={keys.press(event)}>
+  <div
+    class="page light"
+    on.mount={presses.follow()}
+    on.pointerdown={presses.begin(event)}
+    on.pointerup={presses.end(event)}
+    on.keydown={keys.press(event)}
+  >
     <Header/>
     <main id="screen" tabindex="-1">
       match play.screen {
