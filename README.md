@@ -30,6 +30,8 @@ A slider moves only when you tap it, drag along it or use a key on it.
   the rest of the series leaves it alone, though a finger can still drag along it.
 - The browser says which clicks are a series. For a slider, taps are one if each lands within half a
   second and 30 pixels of where the last one lifted.
+- Once a second finger is down, only a drag along a slider moves it, and one that had jumped to the
+  first finger goes back. A finger is dragging if its first 15 pixels are more sideways than up or down.
 
 ## Runs of key presses
 
@@ -121,8 +123,8 @@ and they look only at faces and the doorway.
 - A near tie ends the case. By then you've seen the lineup, so more sketching wouldn't be from memory.
   Dot names every guest who's marked "Maybe", nearest first, with equals in lineup order.
 - The chart's foot numbers every draft if they fit, and otherwise every second, third and so on.
-- Visiting another window is only a pause in a run, and so is scrolling with a finger that lands on a
-  slider. Going back by its key ends the run and keeps its draft, as the button does.
+- Visiting another window is only a pause in a run, and so is scrolling or pinching with a finger
+  that lands on a slider. Going back by its key ends the run and keeps its draft, as the button does.
 - Two drags of one slider are two drafts. To get the same by keyboard, leave the slider in between.
 - A key that moves a slider in the middle of a drag leaves the drag so far as a draft, and starts a run.
 - In a round with no offers, the key M is "Next round", and S does nothing.

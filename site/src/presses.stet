@@ -1,6 +1,7 @@
 // A slider jumps to any press that lands on it, and the browser never asks whether that was meant.
 // This follows the presses all over the page, to tell which are strays.
 import browser
+import ./play
 
 // The browser counts a mouse's clicks, but not taps on a slider. So a tap carries on a series if it
 // lands within this many milliseconds and pixels of where the last press ended.
@@ -62,18 +63,34 @@ fn press_mouse(press: MouseEvent) {
 fn land(event: TouchEvent) {
   forget_lifted(event)
   target = event.target_element else return
-  intent = if is_misplaced(target, @is_quick_return) { Intent.doubtful } else { :tap }
+  is_alone = event.touches.size == 1
+  if not is_alone { take_back_tap() }
+  intent = if is_alone and not is_misplaced(target, @is_quick_return) { Intent.tap } else { :doubtful }
   for touch in event.changed_touches {
     @fingers.push(Finger { id: touch.identifier, target, landed: spot_of(touch), intent })
   }
+}
+
+// A finger that seemed to be tapping was only the first of a pinch.
+fn take_back_tap() {
+  edit finger = @fingers.first_where(finger => finger.intent == :tap) else return
+  finger.intent = :doubtful
+  play.drop_held()
 }
 
 fn slide(event: TouchEvent) {
   for touch in event.changed_touches {
     edit finger = @fingers.first_where(finger => finger.id == touch.identifier) else continue
     (from, to) = (finger.landed, spot_of(touch))
-    if finger.intent != :doubtful or from.distance(to) < wobble { continue }
-    finger.intent = if (to.x - from.x).abs() > (to.y - from.y).abs() { :drag } else { :stray }
+    if from.distance(to) < wobble { continue }
+
+    // A lone finger that goes up or down is left to the browser, which cancels it to scroll.
+    is_sideways = (to.x - from.x).abs() > (to.y - from.y).abs()
+    match (finger.intent, is_sideways) {
+      (:tap | :doubtful, true) => finger.intent = :drag
+      (:doubtful, false) => finger.intent = :stray
+      else => {}
+    }
   }
 }
 

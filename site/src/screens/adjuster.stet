@@ -39,6 +39,12 @@ view Slider(feature: Feature, portrait: Portrait) {
     input.value = "{@level}"
   }
 
+  task follow_level {
+    restart on @level
+
+    if presses.has_stray_finger(@id) { put_thumb_back() }
+  }
+
   fn move_to(asked: Level) {
     if @is_keyed {
       play.press(feature, asked)
@@ -57,10 +63,15 @@ view Slider(feature: Feature, portrait: Portrait) {
     if not has_focus { play.end_run() }
   }
 
+  // Another finger may still be dragging another slider.
+  fn let_go() {
+    if play.held is some((held, _)) and held == feature { play.let_go() }
+  }
+
   // A tap on the thumb holds nothing, and still ends a run.
   fn release() {
-    play.let_go()
-    play.end_run()
+    let_go()
+    if not presses.has_stray_finger(@id) { play.end_run() }
   }
 
   <div class="slider slider-{feature.name}">
@@ -86,7 +97,7 @@ view Slider(feature: Feature, portrait: Portrait) {
       on.pointerdown={@is_keyed = false}
       on.pointermove={@is_keyed = false}
       on.input={move_to(value)}
-      on.change={play.let_go()}
+      on.change={let_go()}
       on.pointerup={release()}
       on.pointercancel={play.drop_held()}
       on.blur={leave()}
