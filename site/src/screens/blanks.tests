@@ -1,5 +1,8 @@
-import test_tabs { BrowserTab, css }
-import ../helpers { draw, drawn, ending_after, portrait, start_sketching, switch_for }
+import test_tabs { BoundingBox, BrowserTab, css, wait }
+import ../helpers {
+  double_press_at, draw, drawn, ending_after, expect_last_draft, middle_of, portrait, press_at,
+  start_on_screen, start_sketching, switch_for,
+}
 
 with test_tabs
 
@@ -90,4 +93,45 @@ test "a switch keeps what a slider that's still held has done" {
   expect portrait(tab) == blanked and draft(tab) == "Draft 3"
   tab.click(label)
   expect portrait(tab) == "3333336333"
+}
+
+fn switches_and_sliders(tab: BrowserTab) -> List<BoundingBox> {
+  tab.bounding_boxes(css(".tools input"))
+}
+
+test "a second tap on the same spot undoes a switch" {
+  set_time_limit(120s)
+  tab = start_on_screen(:finger, each(320, 360, 390, 412))
+  tab.click("Adjust features")
+  wait(1s)
+  (spot, before) = (middle_of(tab, "Didn't see hair color"), switches_and_sliders(tab))
+  press_at(tab, :finger, spot)
+  expect portrait(tab) == "3?33333333" and tab.texts(css(".poster p")) == ["Didn't see: hair color"]
+  expect switches_and_sliders(tab) == before
+  wait(1s)
+  press_at(tab, :finger, spot)
+  expect_last_draft(tab, "3333333333", 3)
+}
+
+// The browser counts taps by the real clock, which a test's fingers can't keep up with.
+test "on a narrow screen too, a double click flips a switch once" {
+  set_time_limit(120s)
+  tab = start_on_screen(:mouse, each(320, 360, 390, 412))
+  tab.click("Adjust features")
+  wait(1s)
+  double_press_at(tab, :mouse, middle_of(tab, "Didn't see hair color"))
+  expect_last_draft(tab, "3?33333333", 2)
+}
+
+test "three taps on a round's switch flip it three times, and pick no face" {
+  set_time_limit(120s)
+  tab = start_on_screen(:finger, 390)
+  spot = middle_of(tab, "Didn't see hair length")
+  for i, face in ["?333333333", "3333333333", "?333333333"] {
+    press_at(tab, :finger, spot)
+    wait(1s)
+    expect_last_draft(tab, face, i + 2)
+  }
+
+  expect tab.is_visible("Round 1 of 6")
 }
