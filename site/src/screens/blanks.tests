@@ -1,7 +1,8 @@
+import random
 import test_tabs { BoundingBox, BrowserTab, css, wait }
 import ../helpers {
-  double_press_at, draw, drawn, ending_after, expect_last_draft, middle_of, portrait, press_at,
-  start_on_screen, start_sketching, switch_for,
+  Hand, Spot, double_press_at, draw, drawn, ending_after, expect_last_draft, middle_of, portrait,
+  press_at, start_on_screen, start_sketching, switch_for,
 }
 
 with test_tabs
@@ -134,4 +135,68 @@ test "three taps on a round's switch flip it three times, and pick no face" {
   }
 
   expect tab.is_visible("Round 1 of 6")
+}
+
+// Returns the switches that can be pressed without scrolling, each as the box of its label.
+fn switches_in_view(tab: BrowserTab, window_height: Int) -> List<BoundingBox> {
+  easel = tab.bounding_box(css(".easel"))
+  tab.bounding_boxes(css(".unseen:has(:enabled)")).filter(box => {
+    middle = BoundingBox { ..box, y: box.y + box.height / 2.0 - 2.0, height: 4.0 }
+    not middle.overlaps(easel) and 0.0 < middle.y < F64(window_height) - 4.0
+  })
+}
+
+fn offer_boxes(tab: BrowserTab) -> List<BoundingBox> {
+  if tab.count(css(".offer")) == 0 { [] } else { tab.bounding_boxes(css(".offer")) }
+}
+
+// Presses a switch, which has to flip and leave every control where it was.
+fn flip_in_place(tab: BrowserTab, hand: Hand, spot: Spot) {
+  (controls, offers, drafts) = (switches_and_sliders(tab), offer_boxes(tab), draft(tab))
+  press_at(tab, hand, spot)
+  wait(1s)
+  expect draft(tab) != drafts
+  expect switches_and_sliders(tab) == controls
+  expect offers.is_empty() or offer_boxes(tab).is_empty() or offer_boxes(tab) == offers
+}
+
+// From five blanks, a flip or two can take away a round's offers or lock its other switch.
+test "no flip moves a switch, a slider or an offer, in any window and however it's scrolled" {
+  set_time_limit(5m)
+  (hand, width, height) = each(
+    (Hand.finger, 320, 568),
+    (Hand.finger, 390, 800),
+    (Hand.finger, 640, 400),
+    (Hand.mouse, 844, 390),
+    (Hand.mouse, 1280, 600),
+  )
+
+  tab = start_on_screen(hand, width, height)
+  var dice = random.new(width), flips = 0
+  for start in ["3333333333", "33?????333", "33??????33"] {
+    for tool in ["Pick the closest", "Adjust features"] {
+      tab.click("Back to draft 1")
+      draw(tab, start)
+      tab.click(tool)
+
+      // The page goes to its top, to its foot, and to where its first switch is in the lower half.
+      for first_switch_at in [5000, -5000, height - 18 - dice.below(height / 2)] {
+        first = tab.bounding_boxes(css(".unseen"))[0]
+        tab.scroll_by(css(".easel"), 0.0, first.y - F64(first_switch_at))
+        wait(1s)
+        for _ in 0..2 {
+          boxes = switches_in_view(tab, height)
+          if boxes.is_empty() { break }
+
+          // The highest is often close under the easel, where the focus would be scrolled clear.
+          box = boxes[if dice.chance(0.5) { 0 } else { dice.below(boxes.size) }]
+          x = box.x + box.width * (0.1 + 0.8 * dice.float())
+          flip_in_place(tab, hand, Spot { x, y: box.y + box.height / 2.0 })
+          flips += 1
+        }
+      }
+    }
+  }
+
+  expect flips >= 10
 }
