@@ -53,9 +53,10 @@ switch, by its slider and in its round, which leaves it *blank*.
 
 - Switching it on or off makes one draft, in the same round. Off brings back the level that it had.
   At most seven features can be blank.
+- Flipping a switch leaves every switch, slider and offer where it was, so a second tap undoes it.
 - A blank is drawn in dashed pencil, with nothing of its old level, and the poster lists it.
 - No offer changes a blank or fills it in. A round with one blank offers the other feature's six
-  remaining levels, and a round with two has no offers, just "Next round".
+  remaining levels, and a round with two has just empty frames and "Next round".
 - Dot counts steps only on the features that you drew, and still needs a lead of 3. So do "How well
   you remembered" and the casebook. Blanks come last among the clues, as "not seen".
 - A portrait with blanks is never called perfect.

@@ -5,6 +5,9 @@
   align-items: start;
 }
 
+/* A new draft can lengthen the page, and a scrollbar that came with it would shift the tools. */
+:global(html):has(.desk) { scrollbar-gutter: stable; }
+
 /* The portrait stays in view while the tools scroll. */
 .easel { position: sticky; top: 0; grid-row: span 2; display: grid; gap: 1.25rem; padding-top: 0.75rem; }
 
@@ -22,10 +25,10 @@
 .tools :global([role="tabpanel"]) { padding: 0; }
 
 /* The note about too many blanks is pinned to the window's foot. */
-.tools :global(input) { scroll-margin-bottom: 2rem; }
+.tools :global(:is(button, input)) { scroll-margin-bottom: 2rem; }
 
 @media (width < 50rem) {
-  .desk { --poster-width: min(42vw, 22dvh); display: flex; flex-direction: column; gap: 0.75rem; align-items: stretch; }
+  .desk { --poster-width: min(42vw, 22dvh); --strip: 1.75rem; display: flex; flex-direction: column; gap: 0.75rem; align-items: stretch; }
 
   .easel {
     z-index: 1;
@@ -39,10 +42,10 @@
 
   .actions { flex-direction: column; }
 
-  /* The list of blanks would make so narrow a poster very tall, so it's on a strip along the foot. */
-  .desk:has(:global(.blank-list)) { --strip: 2.1rem; }
-  .easel { padding-bottom: calc(0.75rem + var(--strip, 0rem)); }
-  .poster:has(:global(.blank-list)) { align-self: end; }
+  /* The list of blanks would make so narrow a poster very tall, so it's on a strip along the foot.
+     That's there even when it's empty, or the first blank would push the tools down. */
+  .easel { padding-bottom: calc(0.75rem + var(--strip)); }
+  .poster { align-self: end; }
 
   .poster :global(.blank-list) {
     position: absolute;
@@ -61,7 +64,12 @@
   }
 
   /* A control that gets the focus is scrolled clear of the easel, which is pinned over it. */
-  .easel ~ :global(section) :global(:is(button, input)) { scroll-margin-top: calc(var(--poster-width) * 1.1 + 5rem + var(--strip, 0rem)); }
+  .easel ~ :global(section) :global(:is(button, input)) { scroll-margin-top: calc(var(--poster-width) * 1.1 + 5rem + var(--strip)); }
+}
+
+/* The longest list of blanks fits on one line here. */
+@media (40rem <= width < 50rem) {
+  .desk { --strip: 0.95rem; }
 }
 
 /* Smaller labels keep the tabs on one line. In a font that's too wide even so, they wrap. */

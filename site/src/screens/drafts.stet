@@ -3,8 +3,8 @@ import ../art/cartoon { Sketch }
 import ../play
 import ../rules/sketchbook { Sketchbook }
 
-// These move up under the pointer when a round has no offers, so a double click's second half is
-// ignored.
+// These can move under the pointer when the tools above them change, so a double click's second
+// half is ignored.
 pub view Drafts(book: Sketchbook) {
   <section class="drafts" aria-labelledby="drafts-title">
     <h2 id="drafts-title">"Your drafts " <small>"Choose one to go back to it."</small></h2>

@@ -1,13 +1,14 @@
 .picker { display: grid; gap: 0.75rem; }
 
 .round { display: block; color: var(--berry); font-weight: 700; line-height: 1.1; }
-.question { font-weight: 700; }
+
+/* A blank shortens the question, but the bubble stays as tall, so that the switches stay put. */
+.question { display: grid; grid-template-columns: 100% 100%; font-weight: 700; }
+.question::after { content: attr(data-longest); margin-inline: -100% 100%; visibility: hidden; }
 
 .switches { display: flex; justify-content: center; gap: 1.5rem; margin-block: -0.3rem; }
 
 .offers { display: grid; grid-template-columns: repeat(3, minmax(0, 1fr)); gap: 0.6rem; }
-
-.offers:empty { display: none; }
 
 .offer {
   position: relative;
@@ -26,7 +27,12 @@
   .offer:hover { border-color: var(--ink); background: #ffeab0; translate: 0 -3px; }
 }
 
-.dealt { max-width: max(8rem, 23dvh); margin-inline: auto; animation: deal 0.3s ease-out; }
+.dealt, .gap::before { max-width: max(8rem, 23dvh); margin-inline: auto; }
+.dealt { animation: deal 0.3s ease-out; }
+
+/* A round with no offers keeps their room. A page that shrank would scroll under the finger. */
+.gap { border: 2px dashed #e4d3bf; border-radius: 1rem; }
+.gap::before { content: ""; display: block; aspect-ratio: 1; }
 
 @keyframes deal {
   from { opacity: 0; scale: 0.85; }

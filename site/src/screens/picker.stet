@@ -3,17 +3,18 @@ import icons { Icon }
 import ../art/cartoon { Sketch }
 import ../art/dot { DotSays }
 import ../play
+import ../rules/portrait { Portrait, plain_portrait }
 import ../rules/sketchbook { Move, Offer, Sketchbook }
-import ../rules/variations { planned_rounds, theme_of }
+import ../rules/variations { offer_count, planned_rounds, theme_of }
 import ./blanks { Limit, Switch }
 
-fn question(book: Sketchbook) -> Text {
-  (first, second) = theme_of(book.round()) else return "Now the whole face. Is one of these closer?"
-  if not book.has_offers() {
+fn question(round: Int, portrait: Portrait) -> Text {
+  (first, second) = theme_of(round) else return "Now the whole face. Is one of these closer?"
+  seen = [first, second].filter(feature => not portrait.is_blank(feature))
+  if seen.is_empty() {
     return "You didn't see the {first.label.lower_ascii()} or {second.label.lower_ascii()}."
   }
 
-  seen = [first, second].filter(feature => not book.portrait().is_blank(feature))
   "Look at the {seen.map(feature => feature.label.lower_ascii()).join(" and ")}. Which is closest?"
 }
 
@@ -32,7 +33,9 @@ pub view Picker(book: Sketchbook) {
   <div class="picker">
     <DotSays>
       <small class="round">{round_title(book.round())}</small>
-      <p class="question">{question(book)}</p>
+      <p class="question" data-longest={question(book.round(), plain_portrait)}>
+        {question(book.round(), book.portrait())}
+      </p>
     </DotSays>
     if theme_of(book.round()) is some((first, second)) {
       <div class="switches">
@@ -40,7 +43,6 @@ pub view Picker(book: Sketchbook) {
           <Switch portrait={book.portrait()} feature={feature} shows_name={true}/>
         }
       </div>
-      <Limit portrait={book.portrait()} features={[first, second]}/>
     }
     <div class="offers">
       for i, offer in @offers key i {
@@ -52,6 +54,9 @@ pub view Picker(book: Sketchbook) {
           <div class="dealt" key={offer}><Sketch portrait={offer}/></div>
           <span class="digit">{i + 1}</span>
         </button>
+      }
+      if not book.has_offers() {
+        for _ in 0..offer_count { <div class="gap"></div> }
       }
     </div>
     <div class="others">
@@ -66,5 +71,8 @@ pub view Picker(book: Sketchbook) {
         if book.has_offers() { "Mine is closer" } else { "Next round" }
       </button>
     </div>
+    if theme_of(book.round()) is some((first, second)) {
+      <Limit portrait={book.portrait()} features={[first, second]}/>
+    }
   </div>
 }
