@@ -1,6 +1,10 @@
 // The chart as it's laid out and pressed. journey.tests reads back its figures.
+import random { Rng }
 import test_tabs { BrowserTab, css, wait }
-import ../helpers { Hand, draw, hand_in, middle_of, press_at, slide, start_on_screen }
+import ../helpers {
+  Hand, Spot, draw, hand_in, middle_of, point_to, press_at, slide, start_on_screen,
+}
+import ../rules/face { Feature }
 
 with test_tabs
 
@@ -34,4 +38,82 @@ test "the middle of each dot shows its own draft" {
     if i + 1 == 7 { expect caption(tab)[1] == "Dot would have accused nobody." }
     if i + 1 == 14 { expect caption(tab)[1] == "Dot would have accused Dev." }
   }
+}
+
+// Makes this many drafts, with level stretches, steep ones and forks.
+fn sketch_at_random(hand: Hand, width: Int, drafts: Int, edit dice: Rng) -> BrowserTab {
+  tab = start_on_screen(hand, width)
+  while tab.count(css(".drafts li")) < drafts {
+    match dice.below(8) {
+      0 => tab.press("ctrl+z")
+      1 | 2 => {
+        tab.click("Pick the closest")
+        tab.press("m")
+      }
+      else => {
+        tab.click("Adjust features")
+        slide(tab, Feature.all[dice.below(10)].label, dice.below(7))
+      }
+    }
+  }
+
+  tab
+}
+
+fn dot_middles(tab: BrowserTab) -> List<Spot> {
+  tab.bounding_boxes(css(".plot .dot"))
+    .map(box => Spot { x: box.x + box.width / 2.0, y: box.y + box.height / 2.0 })
+}
+
+fn gap(one: Spot, other: Spot) -> F64 { (one.x - other.x).hypot(one.y - other.y) }
+
+fn shown_draft(tab: BrowserTab) -> Int {
+  label = tab.attribute(css(".dot[aria-pressed=true]"), "aria-label") else panic("it has a label")
+  expect caption(tab)[0].starts_with("{label}:")
+  label.strip_prefix("Draft ")?.to_int() else panic("it has a number")
+}
+
+// A dot can be hit from 16 pixels away on each side.
+test "a tap, a click or a pointer near any dot shows the draft whose middle is nearest" {
+  set_time_limit(3m)
+  (hand, width, drafts) = each(
+    (Hand.finger, 320, 60),
+    (Hand.finger, 390, 20),
+    (Hand.mouse, 390, 30),
+    (Hand.mouse, 1280, 5),
+  )
+  var dice = random.new(drafts)
+  tab = sketch_at_random(hand, width, drafts, edit dice)
+  show_chart(tab)
+  dots = dot_middles(tab)
+  for _ in 0..30 {
+    dot = dots[dice.below(drafts)]
+    spot = Spot { x: dot.x + 30.0 * dice.float() - 15.0, y: dot.y + 30.0 * dice.float() - 15.0 }
+    if hand == :mouse and dice.chance(0.5) {
+      point_to(tab, spot)
+    } else {
+      press_at(tab, hand, spot)
+    }
+
+    // Layout is in 64ths of a pixel, which can decide a near tie either way.
+    shown = dots[shown_draft(tab) - 1]
+    expect dots.all(other => gap(spot, shown) < gap(spot, other) + 0.1)
+  }
+}
+
+test "the keyboard reaches each dot of a crowded chart, and a click then gets the pointer's back" {
+  set_time_limit(120s)
+  tab = sketch_17_drafts(:mouse, 320)
+  show_chart(tab)
+  press_at(tab, :mouse, middle_of(tab, "Draft 3"))
+  tab.focus("Draft 1")
+  for draft in 1..=17 {
+    if draft > 1 { tab.press("tab") }
+    tab.press(if draft % 2 == 0 { "enter" } else { "space" })
+    expect shown_draft(tab) == draft
+  }
+
+  tab.pointer_down()
+  tab.pointer_up()
+  expect shown_draft(tab) == 3
 }
