@@ -123,6 +123,7 @@ and they look only at faces and the doorway.
   there's a dash in before that time, and a dash out after it.
 - A near tie ends the case. By then you've seen the lineup, so more sketching wouldn't be from memory.
   Dot names every guest who's marked "Maybe", nearest first, with equals in lineup order.
+- Tapping, clicking or pointing within 16 pixels of a dot shows the draft whose dot's middle is nearest.
 - The chart's foot numbers every draft if they fit, and otherwise every second, third and so on.
 - Visiting another window is only a pause in a run, and so is scrolling or pinching with a finger
   that lands on a slider. Going back by its key ends the run and keeps its draft, as the button does.

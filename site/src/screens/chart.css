@@ -12,12 +12,14 @@ line { stroke: currentColor; stroke-width: 3; }
 .switched { color: #2f6fd0; stroke-width: 4; stroke-dasharray: 0 7; stroke-linecap: round; }
 
 /* The outcomes differ in shape too, for those who can't tell their colors apart. */
-.dot { flex: none; width: 1.05rem; height: 1.05rem; min-height: 0; padding: 0; border: var(--line); border-radius: 50%; background: white; }
+.dot { --width: 1.05rem; flex: none; width: var(--width); height: var(--width); min-height: 0; padding: 0; border: var(--line); border-radius: 50%; background: white; }
 .dot-caught { background: #2fb5a5; }
 .dot-wrong_guest { border-radius: 2px; background: var(--berry); }
 
-.plot .dot { position: absolute; translate: -50% -50%; }
-.plot .dot::after { content: ""; position: absolute; inset: -0.6rem; }
+/* A margin round each dot makes it easier to hit, and lies under all the other dots. */
+.dots { position: absolute; inset: 0; isolation: isolate; pointer-events: none; }
+.plot .dot { position: absolute; margin: calc(var(--width) / -2); pointer-events: auto; }
+.plot .dot::after { content: ""; position: absolute; inset: -0.6rem; z-index: -1; }
 .plot .dot[aria-pressed="true"] { box-shadow: 0 0 0 5px var(--butter); }
 
 .flag {

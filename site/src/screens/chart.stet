@@ -29,6 +29,15 @@ pub view Chart(game: Game, steps_off: List<Int>, edit shown: Size) {
     i => ((F64(i) + 0.5) / F64(steps_off.size) * 100.0, F64(steps_off[i]) / F64(@floor) * 100.0),
   )
 
+  fn show_nearest(pointer: PointerEvent) {
+    gaps = @places.map(((left, top)) => {
+      (left / 100.0 * pointer.width - pointer.x).hypot(top / 100.0 * pointer.height - pointer.y)
+    })
+
+    @shown =
+      List.filled_by(gaps.size, i => i).min_by(i => gaps[i]) else panic("there's a first draft")
+  }
+
   <div class="chart">
     <div class="plot" role="group" aria-label="Steps off, for each draft">
       for line in 0..=@gridlines {
@@ -56,19 +65,28 @@ pub view Chart(game: Game, steps_off: List<Int>, edit shown: Size) {
           />
         }
       </svg>
-      for i, draft in @book.drafts key i {
-        <button
-          class="plain dot dot-{outcome_of(draft.portrait, game.party).name}"
-          style.left="{@places[i].0}%"
-          style.top="{@places[i].1}%"
-          aria-label="Draft {i + 1}"
-          aria-pressed={i == @shown}
-          on.click={@shown = i}
-          on.pointerenter={@shown = i}
-        >
-          if i == @book.open_at { <span class="flag">"handed in"</span> }
-        </button>
-      }
+
+      // Dots overlap, so the one that hears a pointer needn't be the one that it's pointing at. A
+      // dot's own click is just for the keyboard.
+      <div
+        class="dots"
+        on.pointerover={show_nearest(event)}
+        on.pointermove={show_nearest(event)}
+        on.pointerup={show_nearest(event)}
+      >
+        for i, draft in @book.drafts key i {
+          <button
+            class="plain dot dot-{outcome_of(draft.portrait, game.party).name}"
+            style.left="{@places[i].0}%"
+            style.top="{@places[i].1}%"
+            aria-label="Draft {i + 1}"
+            aria-pressed={i == @shown}
+            on.click={if event.click_count == 0 { @shown = i }}
+          >
+            if i == @book.open_at { <span class="flag">"handed in"</span> }
+          </button>
+        }
+      </div>
     </div>
     <Numbers count={@book.drafts.size}/>
     <Legend
