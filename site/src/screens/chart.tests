@@ -117,3 +117,26 @@ test "the keyboard reaches each dot of a crowded chart, and a click then gets th
   tab.pointer_up()
   expect shown_draft(tab) == 3
 }
+
+// The label has to show whole, inside the chart's panel and clear of every dot.
+fn expect_clear_label(tab: BrowserTab) {
+  expect tab.texts(css(".flag")) == ["handed in"] and not tab.overflows_horizontally(css(".flag"))
+  (label, panel) = (tab.bounding_box(css(".flag")), tab.bounding_box(css(".journey")))
+  expect panel.x < label.x and label.x + label.width < panel.x + panel.width
+  expect not tab.bounding_boxes(css(".plot .dot, .journey > p, .gridline span, .numbers"))
+    .any(other => other.overlaps(label))
+}
+
+test "\"handed in\" doesn't cover the perfect draft that came just before" {
+  set_time_limit(120s)
+  tab = sketch_17_drafts(:mouse, 1280)
+  handed_in = each(17, 9)
+  tab.click("Back to draft {handed_in}")
+  show_chart(tab)
+  for width in [320, 390, 1280] {
+    tab.resize(width, 800)
+    expect_clear_label(tab)
+    expect tab.texts(css(".gridline"))[0] == "perfect"
+    expect (dot_middles(tab)[15].y - tab.bounding_boxes(css(".gridline"))[0].y).abs() < 1.0
+  }
+}
