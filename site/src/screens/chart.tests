@@ -127,6 +127,16 @@ fn expect_clear_label(tab: BrowserTab) {
     .any(other => other.overlaps(label))
 }
 
+// An arrow has to run straight from the label to the edge of this draft's dot.
+fn expect_arrow_to(tab: BrowserTab, draft: Int) {
+  (label, arrow) = (tab.bounding_box(css(".flag")), tab.bounding_box(css(".arrow")))
+  (dot, middle) = (tab.bounding_box("Draft {draft}"), arrow.x + arrow.width / 2.0)
+  expect label.x + 4.0 < middle < label.x + label.width - 4.0
+  expect (middle - dot.x - dot.width / 2.0).abs() < 0.5
+  expect arrow.y <= label.y + label.height + 0.5 and arrow.height >= 8.0
+  expect (arrow.y + arrow.height - dot.y).abs() < 2.0
+}
+
 test "\"handed in\" doesn't cover the perfect draft that came just before" {
   set_time_limit(120s)
   tab = sketch_17_drafts(:mouse, 1280)
@@ -136,7 +146,32 @@ test "\"handed in\" doesn't cover the perfect draft that came just before" {
   for width in [320, 390, 1280] {
     tab.resize(width, 800)
     expect_clear_label(tab)
+    expect_arrow_to(tab, handed_in)
     expect tab.texts(css(".gridline"))[0] == "perfect"
     expect (dot_middles(tab)[15].y - tab.bounding_boxes(css(".gridline"))[0].y).abs() < 1.0
   }
+}
+
+test "whichever draft is handed in, the label is clear of every dot and points to that one" {
+  set_time_limit(3m)
+  (drafts, handed_in) = each((1, 1), (8, 1), (12, 7), (25, 25), (40, 1), (40, 23), (40, 40))
+  var dice = random.new(drafts + handed_in)
+  tab = sketch_at_random(:mouse, 1280, drafts, edit dice)
+  tab.click("Back to draft {handed_in}")
+  show_chart(tab)
+  for width in [320, 390, 800, 1280] {
+    tab.resize(width, 800)
+    expect_clear_label(tab)
+    expect_arrow_to(tab, handed_in)
+  }
+}
+
+test "the label has room for its arrow above a perfect draft" {
+  set_time_limit(120s)
+  tab = sketch_17_drafts(:mouse, 320)
+  tab.click("Back to draft 16")
+  show_chart(tab)
+  expect shown_draft(tab) == 16
+  expect_clear_label(tab)
+  expect_arrow_to(tab, 16)
 }
