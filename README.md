@@ -124,6 +124,7 @@ and they look only at faces and the doorway.
 - A near tie ends the case. By then you've seen the lineup, so more sketching wouldn't be from memory.
   Dot names every guest who's marked "Maybe", nearest first, with equals in lineup order.
 - Tapping, clicking or pointing within 16 pixels of a dot shows the draft whose dot's middle is nearest.
+- "handed in" is above the chart, where it covers no dot, and has an arrow down to its own.
 - The chart's foot numbers every draft if they fit, and otherwise every second, third and so on.
 - Visiting another window is only a pause in a run, and so is scrolling or pinching with a finger
   that lands on a slider. Going back by its key ends the run and keeps its draft, as the button does.

@@ -1,5 +1,6 @@
+.chart { --dot-width: 1.05rem; }
 .plot, .numbers { position: relative; margin-inline: 3.5rem 0.75rem; }
-.plot { height: 12.5rem; margin-block: 1.75rem 0.7rem; }
+.plot { --lift: 1.6rem; height: 12.5rem; margin-block: calc(var(--lift) + 1.1rem) 0.7rem; }
 .plot svg { position: absolute; width: 100%; height: 100%; overflow: visible; }
 
 .gridline { position: absolute; inset-inline: 0; border-top: 1px solid #eadbc8; }
@@ -12,28 +13,39 @@ line { stroke: currentColor; stroke-width: 3; }
 .switched { color: #2f6fd0; stroke-width: 4; stroke-dasharray: 0 7; stroke-linecap: round; }
 
 /* The outcomes differ in shape too, for those who can't tell their colors apart. */
-.dot { --width: 1.05rem; flex: none; width: var(--width); height: var(--width); min-height: 0; padding: 0; border: var(--line); border-radius: 50%; background: white; }
+.dot { flex: none; width: var(--dot-width); height: var(--dot-width); min-height: 0; padding: 0; border: var(--line); border-radius: 50%; background: white; }
 .dot-caught { background: #2fb5a5; }
 .dot-wrong_guest { border-radius: 2px; background: var(--berry); }
 
 /* A margin round each dot makes it easier to hit, and lies under all the other dots. */
 .dots { position: absolute; inset: 0; isolation: isolate; pointer-events: none; }
-.plot .dot { position: absolute; margin: calc(var(--width) / -2); pointer-events: auto; }
+.plot .dot { position: absolute; margin: calc(var(--dot-width) / -2); pointer-events: auto; }
 .plot .dot::after { content: ""; position: absolute; inset: -0.6rem; z-index: -1; }
-.plot .dot[aria-pressed="true"] { box-shadow: 0 0 0 5px var(--butter); }
+.plot .dot[aria-describedby] { --rim: 2px; box-shadow: 0 0 0 var(--rim) var(--plum); }
+.plot .dot[aria-pressed="true"] { box-shadow: 0 0 0 var(--rim, 0) var(--plum), 0 0 0 5px var(--butter); }
 
+/* The label is centered over its dot, but stops short of the chart's right edge. */
 .flag {
   position: absolute;
-  right: -0.7rem;
-  bottom: calc(100% + 0.5rem);
-  z-index: 1;
-  padding-inline: 0.35rem;
+  left: min(var(--left), 100% - 0.65rem);
+  bottom: calc(100% + var(--lift));
+  padding-inline: 0.25rem;
   border-radius: 0.3rem;
-  background: var(--ink);
+  background: var(--plum);
   color: white;
   font-size: 0.72rem;
   white-space: nowrap;
-  pointer-events: none;
+  translate: -50%;
+}
+
+.arrow {
+  position: absolute;
+  top: calc(-1 * var(--lift));
+  width: 10px;
+  height: calc(var(--lift) + var(--top) - var(--dot-width) / 2);
+  background: var(--plum);
+  clip-path: polygon(4px 0, 6px 0, 6px calc(100% - 10px), 100% calc(100% - 10px), 50% 100%, 0 calc(100% - 10px), 4px calc(100% - 10px));
+  translate: -50%;
 }
 
 .numbers { height: 1.9rem; color: var(--soft-ink); font-size: 0.8rem; font-variant-numeric: tabular-nums; container-type: inline-size; }

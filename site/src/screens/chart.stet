@@ -80,12 +80,12 @@ pub view Chart(game: Game, steps_off: List<Int>, edit shown: Size) {
             style.left="{@places[i].0}%"
             style.top="{@places[i].1}%"
             aria-label="Draft {i + 1}"
+            aria-describedby={if i == @book.open_at { "handed-in" } else { none }}
             aria-pressed={i == @shown}
             on.click={if event.click_count == 0 { @shown = i }}
-          >
-            if i == @book.open_at { <span class="flag">"handed in"</span> }
-          </button>
+          ></button>
         }
+        <Flag place={@places[@book.open_at]}/>
       </div>
     </div>
     <Numbers count={@book.drafts.size}/>
@@ -94,6 +94,12 @@ pub view Chart(game: Game, steps_off: List<Int>, edit shown: Size) {
       has_forks={@kept.size < @book.drafts.size}
     />
   </div>
+}
+
+// The label is above the plot, where no dot can be, and an arrow leads down from it.
+view Flag(place: (F64, F64)) {
+  <span id="handed-in" class="flag" aria-hidden={true} style.--left="{place.0}%">"handed in"</span>
+  <span class="arrow" style.left="{place.0}%" style.--top="{place.1}%"></span>
 }
 
 // The style sheet hides those that there's no room for. A screen reader has the dots' own labels.

@@ -60,7 +60,7 @@ test "the chart puts each draft at its height, and forks where the witness went 
 
   // Drafts 2 and 3 catch Dev. Draft 4 is 16 steps from Dev, but only 18 from Nico.
   expect tab.count(css(".plot .dot-caught")) == 2 and tab.count(css(".plot .dot-too_close")) == 3
-  expect tab.attribute(css(".dot:has(.flag)"), "aria-label") == "Draft 5"
+  expect tab.attribute(css(".dot[aria-describedby=handed-in]"), "aria-label") == "Draft 5"
 }
 
 test "each dot says what its own draft would have led to, and each line joins the right two" {
