@@ -45,6 +45,7 @@ fn is_misplaced(target: browser.Element, is_repeat: Bool) -> Bool {
   @series_target != target
 }
 
+// The page calls these two for every pointer, which is heard from before its touch is.
 pub fn begin(press: PointerEvent) {
   @is_quick_return = @last_end is some((spot, time))
     and press.time_stamp - time < series_pause
@@ -65,7 +66,12 @@ fn land(event: TouchEvent) {
   target = event.target_element else return
   is_alone = event.touches.size == 1
   if not is_alone { take_back_tap() }
-  intent = if is_alone and not is_misplaced(target, @is_quick_return) { Intent.tap } else { :doubtful }
+  intent = if is_alone and not is_misplaced(target, @is_quick_return) {
+    Intent.tap
+  } else {
+    :doubtful
+  }
+
   for touch in event.changed_touches {
     @fingers.push(Finger { id: touch.identifier, target, landed: spot_of(touch), intent })
   }
@@ -94,14 +100,16 @@ fn slide(event: TouchEvent) {
   }
 }
 
-// A finger isn't heard to lift if what it landed on has gone, so this goes by those still down.
+// A finger isn't heard to lift if what it landed on has gone, so this goes by those still down. A
+// new finger may have such a one's id.
 fn forget_lifted(event: TouchEvent) {
   changed = event.changed_touches.map(touch => touch.identifier)
   down = event.touches.map(touch => touch.identifier)
   @fingers.retain(finger => down.has(finger.id) and not changed.has(finger.id))
 }
 
-// These listeners last as long as the task or the element that calls this.
+// Fingers are followed by touch events, since one that joins a scroll has no pointer events. The
+// listeners last as long as the element whose on.mount calls this.
 pub fn follow() {
   document.on_mousedown(event => press_mouse(event), capture: true)
   document.on_touchstart(event => land(event), capture: true, passive: true)
