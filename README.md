@@ -24,7 +24,7 @@ It's written in Stet, whose pages are experimental. It has only been tried in Ch
 
 ## Stray clicks and touches
 
-A slider moves only when you tap it, drag along it or use a key on it.
+A slider moves only when you tap it, drag along it or use a key on it. "Limits" has two exceptions.
 
 - A quick series of clicks or taps answers one round. If a slider comes under the pointer meanwhile,
   the rest of the series leaves it alone, though a finger can still drag along it.
@@ -45,6 +45,7 @@ one adjustment with one draft, and so one dot on the chart.
 - A run ends when the focus moves elsewhere on the page, when you drag or tap a slider, or when you
   make any other move. From then on its draft is as fixed as the rest.
 - A pause doesn't end it, however long.
+- A slider that's moved with no key or pointer, as by a screen reader, makes a draft for each step.
 
 ## Blanks
 
@@ -59,10 +60,12 @@ switch, by its slider and in its round, which leaves it *blank*.
   remaining levels, and a round with two has just empty frames and "Next round".
 - Dot counts steps only on the features that you drew, and still needs a lead of 3. So do "How well
   you remembered" and the casebook. Blanks come last among the clues, as "not seen".
+- Blanks alone may get someone accused, even an innocent guest.
 - A portrait with blanks is never called perfect.
 - The chart has to compare drafts with different blanks, so in its panel a blank counts as level 3,
   the middle one of 0 to 6. Each draft's verdict is still Dot's real one. Switches are neither picking
   nor fiddling.
+- The "best likeness" goes by the chart's count, whatever Dot would have made of that draft.
 
 ## The rules, and what's proved
 
@@ -79,6 +82,7 @@ never count. The *offers* are the six faces that a round lets you pick from.
 | A blank can be undone. | A switch makes one draft in the same round, and changes only its own feature. It's refused just when it would make an eighth blank. A blank comes back at the level that it last had on the way to that draft. | The switches, the disabled sliders and the poster's list, in the random sessions and by keyboard. |
 | Going back restores a portrait exactly. | Choosing a draft makes its face the portrait. No draft is changed or lost, except that a run redraws or drops its own until it ends. Going back straight after a pick, "Mine is closer", an adjustment or a switch restores the portrait, blanks included, its round and its offers. | The buttons, keys and sliders make the right moves, in random sessions beside a plain list of drafts. A released slider always leaves a draft on show, and scrolling over one with one finger changes nothing. |
 | A run of key presses is one adjustment. | A run of any length has the same effect as one drag to its last level. Each press changes just its own feature of the portrait that Dot will be given. Any other move ends the run. | Which keys, pointers and changes of focus carry a run on or end it. The poster and the drafts follow each press, and one thief gets the same ending by keyboard as by dragging. |
+| Stray presses change nothing. | Nothing. | Double clicks and taps at random spots where a slider then appears, and random pairs of fingers. A flipped switch moves no switch, slider or offer, in five windows and at several scroll positions. |
 | There's no touching up. | A case goes from the look to sketching to the ending, and never back. Only the end of the look and handing in move it on. The drafts can only change while you sketch. | The look lasts as long as promised, with or without reduced motion, and the caption and the timer keep step. The thief is painted in the doorway with no message over them, no guest is drawn while you sketch, and Dot gets the portrait that's on show. |
 | Every case is fair. | With no blanks, a portrait within 3 steps of the thief catches them, one within 6 gets nobody else accused, and the starting face gets nobody accused. With blanks there's just one promise: within 2 steps on what you drew, nobody else is accused. | Inventing the guests comes to an end, and each is the thief about as often. Both are tried on all 29,997 cases. |
 | A face looks like its levels. | Nothing. | Each level of each feature is drawn at its own size or color, and each slider moves toward the word at its end. As painted, each step changes the plain face, its hair darkens, its parts grow and its freckles can be counted. Sample faces can be read on every screen. |
@@ -87,13 +91,14 @@ never count. The *offers* are the six faces that a round lets you pick from.
 | A friend's link doesn't give its thief away. | The casebook hides just the cards with the link's number and difficulty, and every card keeps its place. | The link is read from the address, and holds until its own case is started. A hidden card has no face, name or result, and the tally and what's stored don't change. |
 | The ending adds up. | Each feature has one clue, which is how many steps it favors the nearest guest over the runner-up, or over the thief after a wrong accusation. The clues add up to the gap between those two. Those that most favor the nearest guest come first, and blanks come last. | The sentences and bars show those figures. |
 | The chart says whether fiddling helped. | Of the changes that led to your portrait, adjustments are credited to fiddling, switches to blanks, and the rest to picking. No draft is closer than the one called best. All of this counts a blank as level 3, so by Dot's count another draft may be closer. | The drafts are measured against the thief, and the sentences and the chart show those figures. |
+| The chart shows the draft that you point at. | Nothing. | Random spots of charts with up to 60 drafts show the nearest dot, and the keyboard reaches each dot. At four widths, "handed in" is whole and clear of every dot, with an arrow to its own. |
 | Old links and casebooks stay true. | Only how a new case is filed. It adds one case to the tally, and one catch if the thief was caught. The newest six portraits are kept as they were handed in, blanks included. | All 29,997 cases have the guests and the thief that they've always had. A casebook in the first version's form is read, blanks outlast a reload, and each finished case is filed once. |
 
 **Where the proofs stop.** They cover the rules in site/src/rules, and not the page around them. So
 it's only tested that a click, key or touch makes the right move, that the screens show the rules'
-answers, and that the casebook is saved and read back. REVIEWS.md lists the known bugs there. Apart
-from Dot's verdict and dealing the offers, nothing is proved to finish without an error. The proof
-about the offers' random number is in play.stet, and relies on Stet's experimental model of a page.
+answers, and that the casebook is saved and read back. Apart from Dot's verdict and dealing the
+offers, nothing is proved to finish without an error. The proof about the offers' random number is in
+play.stet, and relies on Stet's experimental model of a page.
 
 **The compiler checks** that no screen can read the case directly, that only play.stet and the
 casebook can invent a party from a number, and that only the first and last screens can start a case.
@@ -102,7 +107,8 @@ page runs, and so is a saved casebook when it's read.
 
 **Page tests** read a face by measuring its parts in the SVG, and compare faces, figures, sentences and
 charts with answers that were worked out separately. They also follow the keyboard's focus round the
-screens.
+screens. Their fingers are emulated, and too slow for the browser to count a double tap, so on a
+switch they use a double click. Their browser has no scrollbars.
 
 **Paint tests** judge Chromium's screenshots, so they see what the style sheets do, and whether one
 part of a face hides another. A test can't read a screenshot by itself, so a small Node program does
@@ -113,6 +119,7 @@ and they look only at faces and the doorway.
 
 - A case under way doesn't outlast a reload. It takes minutes and rests on a fresh memory, so the
   browser's warning, which it gives while you sketch, is enough.
+- A casebook that can't be read starts again, without a message.
 - A case that's played again counts again, since two people may share a browser.
 - From opening a friend's link until its case is started, each card with that number and difficulty
   says only "Hidden until this case is played", whichever difficulty is chosen. Playing another case
@@ -134,11 +141,20 @@ and they look only at faces and the doorway.
 - A blank's slider hides its thumb, and a double click flips a switch once.
 - If a draft with blanks reaches the top of the chart, that line says "0 off" in place of "perfect".
 - "Fiddling" is the single-feature adjustments that led to the portrait you handed in. Those you went
-  back on are charted, but not counted.
+  back on are charted, but not counted. One counts even if its feature is blanked later.
 - The clues compare the nearest guest with the runner-up, or with the real thief if Dot accused
   someone else.
 - Links and the casebook keep just a case's number and difficulty, so a change to how guests are
   invented would change what they show. The tests in rules/party.tests pin every case.
+
+## Limits
+
+- A sideways pinch with a finger on a slider moves it, since that can't be told from a drag. Other
+  pinches with a finger on a slider change nothing, and don't zoom either.
+- A touch that stops a gliding page counts as a tap, and moves a slider that it lands on.
+- In high contrast, the clues' bars and the thief's marks vanish, and two kinds of dot look alike.
+- With large text, the sketching screen can be wider than a phone.
+- In a very short window, the pinned portrait and buttons leave little room for the tools.
 
 ## The code
 

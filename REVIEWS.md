@@ -1,5 +1,9 @@
 # Reviews
 
+Five of the six bugs below have been fixed. The touch that stops a gliding page is still there, and is
+among README.md's limits. The owner has settled every question as the game stood, and README.md has
+the answers.
+
 ## 2027-01-09, at fb64394
 
 Three bugs, all in the screens. I found none in Dot's verdicts, the offers, going back or runs of keys.
