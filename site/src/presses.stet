@@ -4,7 +4,7 @@ import browser
 import ./play
 
 // The browser counts a mouse's clicks, but not taps on a slider. So a tap carries on a series if it
-// lands within this many milliseconds and pixels of where the last press ended.
+// lands within this many milliseconds and pixels of where the last one lifted.
 const series_pause = 500.0
 const series_reach = 30.0
 
@@ -24,7 +24,7 @@ data Finger { id: Int, target: browser.Element, landed: Spot, intent: Intent }
 
 var fingers = List<Finger>()
 
-// Where and when the last press ended, and whether the one since came hard on its heels.
+// Where and when the last touch ended, and whether the one since came hard on its heels.
 var last_end: (Spot, F64)? = none
 var is_quick_return = false
 
@@ -45,14 +45,18 @@ fn is_misplaced(target: browser.Element, is_repeat: Bool) -> Bool {
   @series_target != target
 }
 
+fn is_mouse(press: PointerEvent) -> Bool { not press.touch and not press.pen }
+
 // The page calls these two for every pointer, which is heard from before its touch is.
 pub fn begin(press: PointerEvent) {
+  if is_mouse(press) { return }
   @is_quick_return = @last_end is some((spot, time))
     and press.time_stamp - time < series_pause
     and spot.distance(Spot { x: press.client_x, y: press.client_y }) < series_reach
 }
 
 pub fn end(press: PointerEvent) {
+  if is_mouse(press) { return }
   @last_end = (Spot { x: press.client_x, y: press.client_y }, press.time_stamp)
 }
 
