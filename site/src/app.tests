@@ -1,5 +1,5 @@
 import test_tabs { BoundingBox, BrowserTab, css, open_tab, wait }
-import ./helpers { draw, hand_in, start_sketching }
+import ./helpers/playing { draw, hand_in, start_sketching }
 
 // These seven blanks have the longest names.
 const longest_list = "????0?1?5?"

@@ -1,5 +1,6 @@
 import test_tabs { wait }
-import ./helpers { offers, portrait, slide, start_case, start_sketching }
+import ./helpers/playing { slide, start_case, start_sketching }
+import ./helpers/reading { offers, portrait }
 
 with test_tabs
 

@@ -1,6 +1,7 @@
 import random { Rng }
 import test_tabs { BrowserTab, css }
-import ./helpers { drawn, portrait, slide, start_sketching, switch_for }
+import ./helpers/playing { slide, start_sketching, switch_for }
+import ./helpers/reading { drawn, portrait }
 import ./rules/sketchbook { Offer }
 
 with test_tabs
@@ -148,7 +149,7 @@ fn play_beside_model(steps: [Step]) {
     expect drawn(tab, ".drafts li:nth-child({i + 1})") == draft.levels
   }
 
-  helpers.hand_in(tab)
+  playing.hand_in(tab)
   tab.click("Skip to the answer")
   handed_in = drafts[open].levels
   expect drawn(tab, ".accusation .poster") == handed_in

@@ -1,5 +1,7 @@
 import test_tabs { BrowserTab, css }
-import ../helpers { digits, numbers_in, portrait, slide, start_sketching }
+import ../helpers/notation { digits }
+import ../helpers/playing { slide, start_sketching }
+import ../helpers/reading { numbers_in, portrait }
 import ../rules/face { Feature, Level, plain_face }
 
 // A level that looked like its neighbor would cost the witness a step that they couldn't have seen.

@@ -1,6 +1,7 @@
 // A blank has to look like no level, and has to leave the other features readable.
 import test_tabs
-import ../helpers { draw, portrait_of, start_sketching }
+import ../helpers/notation { portrait_of }
+import ../helpers/playing { draw, start_sketching }
 import ../rules/face { Feature }
 import ./camera { Camera, Picture, Screenshots }
 import ./easel { least_percent }

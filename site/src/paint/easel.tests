@@ -1,6 +1,6 @@
 // Each slider is moved along its scale, and the portrait is judged by its pixels.
 import test_tabs
-import ../helpers { draw, slide, start_sketching }
+import ../helpers/playing { draw, slide, start_sketching }
 import ../rules/face { Feature }
 import ./camera { Camera, Picture, Screenshots }
 

@@ -1,6 +1,8 @@
 // A step of hair length has to be plain to see, and has to look like a step of length.
 import test_tabs { css, wait }
-import ../helpers { digits, draw, drawn, face_of, slide, start_case, start_sketching }
+import ../helpers/notation { digits, face_of }
+import ../helpers/playing { draw, slide, start_case, start_sketching }
+import ../helpers/reading { drawn }
 import ../rules/casebook { Entry }
 import ../rules/face { Face, Feature, Level, plain_face }
 import ../rules/party { CaseNumber, Party }

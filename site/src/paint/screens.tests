@@ -1,6 +1,8 @@
 // Wherever a face is shown, what tells its levels from those a step away has to be painted.
 import test_tabs { open_blank_tab, wait }
-import ../helpers { digits, draw, drawn, face_of, hand_in, start_case }
+import ../helpers/notation { digits, face_of }
+import ../helpers/playing { draw, hand_in, start_case }
+import ../helpers/reading { drawn }
 import ../rules/face { Face, Feature, Level }
 import ../rules/party { Party }
 import ./camera { Camera, Color, Picture, Screenshots, hair_colors }

@@ -1,4 +1,4 @@
-import ../helpers { portrait_of }
+import ../helpers/notation { portrait_of }
 import ./party { Party }
 
 test "the newest six cases are kept, and all are counted" {

@@ -1,4 +1,4 @@
-import ../helpers { portrait_of }
+import ../helpers/notation { portrait_of }
 import ./party { Difficulty }
 import ./portrait { plain_portrait }
 import ./sketchbook { Offer }

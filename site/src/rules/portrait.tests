@@ -1,4 +1,4 @@
-import ../helpers { digits, face_of, portrait_of }
+import ../helpers/notation { digits, face_of, portrait_of }
 
 test "steps are counted on just the features that are drawn" {
   dev = face_of("2001653121")

@@ -1,4 +1,4 @@
-import ../helpers { portrait_of }
+import ../helpers/notation { portrait_of }
 
 fn book_after(moves: [Move]) -> Sketchbook {
   var book = Sketchbook(1)

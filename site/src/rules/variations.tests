@@ -1,4 +1,4 @@
-import ../helpers { portrait_of }
+import ../helpers/notation { portrait_of }
 
 test "the offers all differ from each other and from the portrait" (portrait: Portrait, seed: u32) {
   round = each(0..8)

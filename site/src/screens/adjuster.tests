@@ -1,6 +1,7 @@
 import random
 import test_tabs { BoundingBox, BrowserTab, css, wait }
-import ../helpers { drawn, hand_in, portrait, press_keys, slide, start_sketching }
+import ../helpers/playing { hand_in, press_keys, slide, start_sketching }
+import ../helpers/reading { drawn, portrait }
 
 with test_tabs
 

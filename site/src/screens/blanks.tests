@@ -1,9 +1,8 @@
 import random
 import test_tabs { BoundingBox, BrowserTab, css, wait }
-import ../helpers {
-  Hand, Spot, double_press_at, draw, drawn, ending_after, expect_last_draft, middle_of, portrait,
-  press_at, start_on_screen, start_sketching, switch_for,
-}
+import ../helpers/playing { draw, ending_after, start_on_screen, start_sketching, switch_for }
+import ../helpers/pointing { Hand, Spot, double_press_at, middle_of, press_at }
+import ../helpers/reading { drawn, expect_last_draft, portrait }
 
 with test_tabs
 

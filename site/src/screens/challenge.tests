@@ -1,5 +1,6 @@
 import test_tabs { css, open_tab, wait }
-import ../helpers { drawn, ending_for, hand_in }
+import ../helpers/playing { ending_for, hand_in }
+import ../helpers/reading { drawn }
 
 with test_tabs
 

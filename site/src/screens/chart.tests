@@ -1,9 +1,8 @@
 // The chart as it's laid out and pressed. journey.tests reads back its figures.
 import random { Rng }
 import test_tabs { BrowserTab, css, wait }
-import ../helpers {
-  Hand, Spot, draw, hand_in, middle_of, point_to, press_at, slide, start_on_screen,
-}
+import ../helpers/playing { draw, hand_in, slide, start_on_screen }
+import ../helpers/pointing { Hand, Spot, middle_of, point_to, press_at }
 import ../rules/face { Feature }
 
 with test_tabs

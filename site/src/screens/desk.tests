@@ -1,5 +1,6 @@
 import test_tabs { BrowserTab, css }
-import ../helpers { drawn, portrait, slide, start_sketching }
+import ../helpers/playing { slide, start_sketching }
+import ../helpers/reading { drawn, portrait }
 
 // Every tab draws the same seed from these, so two desks can only differ because their cases do.
 type LoadedDice {}

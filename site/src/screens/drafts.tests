@@ -1,5 +1,6 @@
 import test_tabs { css }
-import ../helpers { drawn, portrait, slide, start_sketching }
+import ../helpers/playing { slide, start_sketching }
+import ../helpers/reading { drawn, portrait }
 
 with test_tabs
 

@@ -1,7 +1,6 @@
 import test_tabs { BrowserTab, css, wait }
-import ../helpers {
-  draw, drawn, ending_after, ending_for, hand_in, photographed, portrait, start_sketching,
-}
+import ../helpers/playing { draw, ending_after, ending_for, hand_in, start_sketching }
+import ../helpers/reading { drawn, photographed, portrait }
 
 with test_tabs
 

@@ -1,5 +1,6 @@
 import test_tabs { BrowserTab, css }
-import ../helpers { ending_for, photographed }
+import ../helpers/playing { ending_for }
+import ../helpers/reading { photographed }
 
 with test_tabs
 

@@ -1,6 +1,8 @@
 import json
 import test_tabs { BrowserTab, css, open_blank_tab, open_tab, wait }
-import ../helpers { digits, draw, drawn, ending_for, hand_in, portrait_of, start_sketching }
+import ../helpers/notation { digits, portrait_of }
+import ../helpers/playing { draw, ending_for, hand_in, start_sketching }
+import ../helpers/reading { drawn }
 import ../rules/casebook { Casebook }
 import ../rules/face { plain_face }
 import ../rules/party { Difficulty, Party }

@@ -1,5 +1,7 @@
 import test_tabs { BoundingBox, BrowserTab, becomes_true, css, open_blank_tab, wait }
-import ../helpers { digits, drawn, hand_in, photographed, start_case, start_sketching }
+import ../helpers/notation { digits }
+import ../helpers/playing { hand_in, start_case, start_sketching }
+import ../helpers/reading { drawn, photographed }
 import ../rules/party { Party }
 
 with test_tabs

@@ -1,5 +1,6 @@
 import test_tabs { css, open_tab }
-import ../helpers { portrait, start_case, start_sketching }
+import ../helpers/playing { start_sketching }
+import ../helpers/reading { portrait }
 
 with test_tabs
 

@@ -1,5 +1,6 @@
 import test_tabs { BrowserTab, css }
-import ../helpers { draw, drawn, ending_after, ending_for, hand_in, offers, slide, start_sketching }
+import ../helpers/playing { draw, ending_after, ending_for, hand_in, slide, start_sketching }
+import ../helpers/reading { drawn, offers }
 
 with test_tabs
 

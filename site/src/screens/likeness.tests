@@ -1,5 +1,7 @@
 import test_tabs { css }
-import ../helpers { drawn, ending_for, face_of, portrait_of }
+import ../helpers/notation { face_of, portrait_of }
+import ../helpers/playing { ending_for }
+import ../helpers/reading { drawn }
 
 with test_tabs
 

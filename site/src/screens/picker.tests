@@ -1,5 +1,6 @@
 import test_tabs { css }
-import ../helpers { draw, offers, portrait, start_sketching }
+import ../helpers/playing { draw, start_sketching }
+import ../helpers/reading { offers, portrait }
 
 with test_tabs
 

@@ -1,10 +1,11 @@
 // Clicks and touches that land on a slider without being meant for it.
 import random { Rng }
 import test_tabs { BoundingBox, BrowserTab, css, wait }
-import ../helpers {
-  Hand, Spot, double_press_at, drawn, expect_last_draft, land_at, middle_of, offers, portrait,
-  press_at, press_keys, slide_to, start_on_screen, track_at,
+import ../helpers/playing { press_keys, start_on_screen }
+import ../helpers/pointing {
+  Hand, Spot, double_press_at, land_at, middle_of, press_at, slide_to, track_at,
 }
+import ../helpers/reading { drawn, expect_last_draft, offers, portrait }
 import ../rules/face { Feature }
 
 with test_tabs
