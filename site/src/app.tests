@@ -1,5 +1,5 @@
 import test_tabs { BoundingBox, BrowserTab, css, open_tab, wait }
-import ./helpers/playing { draw, hand_in, start_sketching }
+import ./helpers/playing { draw, hand_in, hand_in_and_skip, start_sketching }
 
 // These seven blanks have the longest names.
 const longest_list = "????0?1?5?"
@@ -22,8 +22,7 @@ test "every screen fits a small phone" with test_tabs {
   expect fits(tab)
   if each(false, true) { draw(tab, longest_list) }
   expect fits(tab)
-  tab.click("Show Dot")
-  tab.click("Skip to the answer")
+  hand_in_and_skip(tab)
   tab.click("Challenge a friend")
   expect fits(tab)
   tab.click("Back to the kitchen")
@@ -34,7 +33,7 @@ fn fits(tab: BrowserTab) -> Bool { not tab.overflows_horizontally(css("html")) }
 
 test "pressing things at random breaks nothing" with test_tabs {
   set_time_limit(120s)
-  tab = start_sketching()
+  tab = start_sketching(level: "legend")
   for _ in 0..each(0, 6) { tab.click("Pick face 1") }
   tab.run_random_steps(60)
 }

@@ -1,6 +1,6 @@
 import random { Rng }
 import test_tabs { BrowserTab, css }
-import ./helpers/playing { slide, start_sketching, switch_for }
+import ./helpers/playing { hand_in_and_skip, slide, start_sketching, switch_for }
 import ./helpers/reading { drawn, portrait }
 import ./rules/sketchbook { Offer }
 
@@ -67,7 +67,7 @@ fn headline_for(levels: Str) -> Text {
 
 // Takes the steps on the page and in a plain list of drafts, and then hands the portrait in.
 fn play_beside_model(steps: [Step]) {
-  tab = start_sketching(number: 7, level: "rookie")
+  tab = start_sketching()
   var drafts: List<ModelDraft> = [ModelDraft { levels: "3333333333", parent: 0, round: 0 }]
   var open = 0
   for step in steps {
@@ -149,8 +149,7 @@ fn play_beside_model(steps: [Step]) {
     expect drawn(tab, ".drafts li:nth-child({i + 1})") == draft.levels
   }
 
-  playing.hand_in(tab)
-  tab.click("Skip to the answer")
+  hand_in_and_skip(tab)
   handed_in = drafts[open].levels
   expect drawn(tab, ".accusation .poster") == handed_in
   expect tab.texts(css(".lineup small"))

@@ -1,6 +1,6 @@
 import test_tabs { BrowserTab, css }
 import ../helpers/notation { digits }
-import ../helpers/playing { slide, start_sketching }
+import ../helpers/playing { open_sliders, slide, start_sketching }
 import ../helpers/reading { numbers_in, portrait }
 import ../rules/face { Feature, Level, plain_face }
 
@@ -25,16 +25,10 @@ fn look_of(face: Face) -> Text {
   ].join(" ")
 }
 
-fn open_sliders() -> BrowserTab {
-  tab = start_sketching()
-  tab.click("Adjust features")
-  tab
-}
-
 test "each level of a feature is drawn at its own size, and leaves the other parts alone"
     with test_tabs {
   set_time_limit(120s)
-  tab = open_sliders()
+  tab = open_sliders(start_sketching())
   feature = each(Feature.all)
   for level in 0..=6 {
     slide(tab, feature.label, level)
@@ -84,7 +78,7 @@ fn how(tab: BrowserTab, word: Str) -> F64 {
 
 test "each step along a slider makes the portrait more like the word at its end" with test_tabs {
   set_time_limit(120s)
-  tab = open_sliders()
+  tab = open_sliders(start_sketching())
   expect tab.texts(css(".slider small:first-of-type"))
     == ["cropped", "fair", "straight", "narrow", "beady", "thin", "button", "tiny", "small", "none"]
 

@@ -1,30 +1,43 @@
-// Plays a case through its buttons, sliders and keys.
-import test_tabs { BrowserTab, open_blank_tab, open_tab, wait }
+// Plays a case through its buttons, sliders and keys. Unless a test asks for another, it's Rookie
+// case 7, whose thief is Dev and whose guests are:
+//   Ada 3165140201   Pia   5461364651   Zuzu 4615325005
+//   Dev 2001653121   Effie 4565146053   Nico 0304011455
+import test_tabs { BrowserTab, open_blank_tab, wait }
 import ../rules/face { Feature }
 import ./pointing { Hand }
 
-pub fn start_case(number: Int, level: Str) -> BrowserTab {
-  tab = open_tab("/?case={number}&level={level}")
+fn watch_door(tab: BrowserTab, number: Int, level: Str) {
+  tab.visit("/?case={number}&level={level}")
   tab.set_frame_rate(10)
   tab.click("Watch the door")
+}
+
+pub fn start_case(number: Int, level: Str) -> BrowserTab {
+  tab = open_blank_tab()
+  watch_door(tab, number, level)
   tab
 }
 
-pub fn start_sketching(number: Int = 7, level: Str = "legend") -> BrowserTab {
+pub fn start_sketching(number: Int = 7, level: Str = "rookie") -> BrowserTab {
   tab = start_case(number, level)
   wait(10s)
   tab
 }
 
-// Begins to sketch rookie case 7 in a window of this size, which has a touch screen for a finger.
+// Starts sketching in a window of this size, which has a touch screen for a finger.
 pub fn start_on_screen(hand: Hand, width: Int, height: Int = 800) -> BrowserTab {
   tab = open_blank_tab()
   if hand == :finger { tab.add_touch_screen() }
   tab.resize(width, height)
-  tab.visit("/?case=7&level=rookie")
-  tab.set_frame_rate(10)
-  tab.click("Watch the door")
+  watch_door(tab, 7, "rookie")
   wait(10s)
+  tab
+}
+
+// The pause keeps the next click or tap from counting as the second of a pair.
+pub fn open_sliders(tab: BrowserTab) -> BrowserTab {
+  tab.click("Adjust features")
+  wait(1s)
   tab
 }
 
@@ -51,22 +64,27 @@ pub fn draw(tab: BrowserTab, levels: Str) {
   }
 }
 
+// Starts sketching, and draws each of these in turn.
+pub fn desk_after(stages: [Str]) -> BrowserTab {
+  tab = start_sketching()
+  for levels in stages { draw(tab, levels) }
+  tab
+}
+
 pub fn hand_in(tab: BrowserTab) {
   tab.click("Show Dot")
   if tab.is_visible("Show her") { tab.click("Show her") }
 }
 
-// The endings are tested on rookie case 7, whose guests are:
-//   Ada 3165140201   Pia   5461364651   Zuzu 4615325005
-//   Dev 2001653121   Effie 4565146053   Nico 0304011455
-// Dev is the thief.
-pub fn ending_for(levels: Str) -> BrowserTab { ending_after([levels]) }
-
-// Draws each of these in turn, and hands in the last.
-pub fn ending_after(stages: [Str]) -> BrowserTab {
-  tab = start_sketching(number: 7, level: "rookie")
-  for levels in stages { draw(tab, levels) }
+pub fn hand_in_and_skip(tab: BrowserTab) {
   hand_in(tab)
   tab.click("Skip to the answer")
+}
+
+pub fn ending_after(stages: [Str]) -> BrowserTab {
+  tab = desk_after(stages)
+  hand_in_and_skip(tab)
   tab
 }
+
+pub fn ending_for(levels: Str) -> BrowserTab { ending_after([levels]) }

@@ -1,7 +1,7 @@
 // A blank has to look like no level, and has to leave the other features readable.
 import test_tabs
 import ../helpers/notation { portrait_of }
-import ../helpers/playing { draw, start_sketching }
+import ../helpers/playing { desk_after }
 import ../rules/face { Feature }
 import ./camera { Camera, Picture, Screenshots }
 import ./easel { least_percent }
@@ -76,8 +76,7 @@ test "every step of length is plain in a small sketch of hair with no color or n
 }
 
 fn on_easel(stages: [Str]) -> Picture {
-  tab = start_sketching(number: 7, level: "rookie")
-  for levels in stages { draw(tab, levels) }
+  tab = desk_after(stages)
   camera = Camera(tab, 1137, 1100, pixel_ratio: 2.0)
   picture = camera.picture(".easel .face")
   tab.close()

@@ -1,7 +1,7 @@
 // Wherever a face is shown, what tells its levels from those a step away has to be painted.
 import test_tabs { open_blank_tab, wait }
 import ../helpers/notation { digits, face_of }
-import ../helpers/playing { draw, hand_in, start_case }
+import ../helpers/playing { draw, hand_in_and_skip, start_case }
 import ../helpers/reading { drawn }
 import ../rules/face { Face, Feature, Level }
 import ../rules/party { Party }
@@ -104,8 +104,7 @@ test "a face can be read on every screen that shows it" {
   camera.tab.resize(1137, 1800, pixel_ratio: 3.0)
   expect_readable(camera, [".easel .face", ".drafts li:last-child .face"], thief)
 
-  hand_in(tab)
-  tab.click("Skip to the answer")
+  hand_in_and_skip(tab)
   wait(2s)
   report = [".likeness figure:first-child .face", ".likeness figure:last-child .face"]
   expect_readable(camera, [".accusation .poster .face", ".exposed .face"] + report, thief)

@@ -1,13 +1,7 @@
 import ./face { plain_face }
-import ./sketchbook { Move }
+import ./sketchbook { book_after }
 
 const thief = plain_face.adjusted(:nose, 6).adjusted(:ears, 1)
-
-fn book_after(moves: [Move]) -> Sketchbook {
-  var book = Sketchbook(1)
-  for move in moves { book.apply(move) }
-  book
-}
 
 test "an adjustment that was gone back on is charted, but isn't counted" {
   book = book_after([:adjust(:nose, 6), :adjust(:ears, 1), :go_back, :adjust(:eyes, 2)])

@@ -1,6 +1,6 @@
 import ../helpers/notation { portrait_of }
 
-fn book_after(moves: [Move]) -> Sketchbook {
+pub fn book_after(moves: [Move]) -> Sketchbook {
   var book = Sketchbook(1)
   for move in moves { book.apply(move) }
   book

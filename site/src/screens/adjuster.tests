@@ -1,15 +1,9 @@
 import random
 import test_tabs { BoundingBox, BrowserTab, css, wait }
-import ../helpers/playing { hand_in, press_keys, slide, start_sketching }
+import ../helpers/playing { hand_in_and_skip, open_sliders, press_keys, slide, start_sketching }
 import ../helpers/reading { drawn, portrait }
 
 with test_tabs
-
-fn open_sliders() -> BrowserTab {
-  tab = start_sketching()
-  tab.click("Adjust features")
-  tab
-}
 
 // Presses on the nose's slider and drags it to its far end, without letting go.
 fn drag_nose(tab: BrowserTab) {
@@ -20,7 +14,7 @@ fn drag_nose(tab: BrowserTab) {
 }
 
 test "each slider changes its own feature, and going back undoes them in turn" {
-  tab = open_sliders()
+  tab = open_sliders(start_sketching())
   var seen: List<Text> = []
   for i, feature in Feature.all {
     seen.push(portrait(tab))
@@ -37,7 +31,7 @@ test "each slider changes its own feature, and going back undoes them in turn" {
 }
 
 test "a drag shows as it goes, and makes just one draft" {
-  tab = open_sliders()
+  tab = open_sliders(start_sketching())
   drag_nose(tab)
   expect portrait(tab) == "3333336333" and tab.texts(css(".poster small")) == ["Draft 1"]
   tab.pointer_up()
@@ -68,7 +62,7 @@ test "a double click on the last round doesn't move the slider that appears unde
 }
 
 test "going back in the middle of a drag leaves nothing of it on the portrait" {
-  tab = open_sliders()
+  tab = open_sliders(start_sketching())
   slide(tab, "Ears", 0)
   drag_nose(tab)
   tab.press("ctrl+z")
@@ -87,7 +81,7 @@ test "Dot is given the portrait that's on show, even if a slider is still held" 
 }
 
 test "a second finger on another slider keeps what the first one did" {
-  tab = open_sliders()
+  tab = open_sliders(start_sketching())
   box = tab.bounding_box("Nose")
   tab.finger_down("Nose", box.width * 0.5, box.height / 2.0)
   tab.finger_move("Nose", box.width * 0.99, box.height / 2.0)
@@ -100,7 +94,7 @@ test "a second finger on another slider keeps what the first one did" {
 }
 
 test "scrolling with a finger that lands on a slider doesn't move it" {
-  tab = open_sliders()
+  tab = open_sliders(start_sketching())
   tab.resize(390, 664)
   box = tab.bounding_box("Hair color")
   tab.finger_down("Hair color", box.width * 0.05, box.height / 2.0)
@@ -155,7 +149,7 @@ fn perform(tab: BrowserTab, gesture: Gesture, label: Str, from: Int, to: Int) ->
 
 test "a gesture changes just what it asks for, and the sliders and the drafts agree" {
   set_time_limit(120s)
-  tab = open_sliders()
+  tab = open_sliders(start_sketching())
   tab.resize(390, 900)
   var dice = random.new(each(1, 2)), levels = List.filled(10, 3), draft_count = 1
   for turn in 0..4 * Gesture.all.size {
@@ -177,7 +171,7 @@ test "a gesture changes just what it asks for, and the sliders and the drafts ag
 }
 
 test "a drag that carries on after going back still makes a draft" {
-  tab = open_sliders()
+  tab = open_sliders(start_sketching())
   slide(tab, "Nose", 6)
   drag_nose(tab)
   box = tab.bounding_box("Nose")
@@ -190,7 +184,7 @@ test "a drag that carries on after going back still makes a draft" {
 
 test "whatever key interrupts a drag, and wherever it ends, the portrait on show is a draft" {
   set_time_limit(120s)
-  tab = open_sliders()
+  tab = open_sliders(start_sketching())
   box = tab.bounding_box("Nose")
   for key in ["ctrl+z", "right", "tab", "escape"] {
     for end in 0..=6 {
@@ -221,7 +215,7 @@ fn expect_drafts(tab: BrowserTab, faces: List<Text>) {
 }
 
 test "a run of presses has one draft, which follows each press" {
-  tab = open_sliders()
+  tab = open_sliders(start_sketching())
   for face in ["3333334333", "3333335333", "3333336333", "3333336333"] {
     tab.press_in("Nose", "right")
     expect_drafts(tab, ["3333333333", face])
@@ -229,7 +223,7 @@ test "a run of presses has one draft, which follows each press" {
 }
 
 test "every key that moves a slider carries the run on, and other keys don't end it" {
-  tab = open_sliders()
+  tab = open_sliders(start_sketching())
   for (key, level) in [
     ("end", 6), ("right", 6), ("down", 5), ("pagedown", 4), ("1", 4), ("home", 0), ("left", 0),
     ("up", 1), ("shift", 1), ("pageup", 2), ("shift+left", 1),
@@ -240,7 +234,7 @@ test "every key that moves a slider carries the run on, and other keys don't end
 }
 
 test "a run has no draft while it's back where it began" {
-  tab = open_sliders()
+  tab = open_sliders(start_sketching())
   press_keys(tab, "Nose", ["right", "right", "left", "left"])
   expect_drafts(tab, ["3333333333"])
   expect tab.is_disabled("Go back")
@@ -249,7 +243,7 @@ test "a run has no draft while it's back where it began" {
 }
 
 test "each visit to a slider is a run of its own" {
-  tab = open_sliders()
+  tab = open_sliders(start_sketching())
   press_keys(tab, "Nose", ["right", "right"])
   press_keys(tab, "Ears", ["left"])
   press_keys(tab, "Nose", ["left"])
@@ -257,13 +251,13 @@ test "each visit to a slider is a run of its own" {
 }
 
 test "moving to another control ends a run, even if nothing is done there" {
-  tab = open_sliders()
+  tab = open_sliders(start_sketching())
   press_keys(tab, "Nose", ["right", "right", "tab", "shift+tab", "left"])
   expect_drafts(tab, ["3333333333", "3333335333", "3333334333"])
 }
 
 test "a pause doesn't end a run, and a drag does" {
-  tab = open_sliders()
+  tab = open_sliders(start_sketching())
   press_keys(tab, "Eyes", ["end"])
   wait(10s)
   tab.press("left")
@@ -273,7 +267,7 @@ test "a pause doesn't end a run, and a drag does" {
 }
 
 test "a tap that changes nothing ends a run, and a scroll doesn't" {
-  tab = open_sliders()
+  tab = open_sliders(start_sketching())
   tab.resize(390, 900)
   press_keys(tab, "Eyes", ["end", "left"])
   _ = perform(tab, :scroll, "Eyes", 1, 1)
@@ -287,7 +281,7 @@ test "a tap that changes nothing ends a run, and a scroll doesn't" {
 
 // This is the event that a slider gets as the window is left.
 test "a visit to another window doesn't end a run" {
-  tab = open_sliders()
+  tab = open_sliders(start_sketching())
   press_keys(tab, "Nose", ["right"])
   tab.fire_event("Nose", "blur")
   tab.hide()
@@ -298,14 +292,14 @@ test "a visit to another window doesn't end a run" {
 }
 
 test "a blank comes back at the level where a run ended" {
-  tab = open_sliders()
+  tab = open_sliders(start_sketching())
   press_keys(tab, "Nose", ["right", "right"])
   for _ in 0..2 { tab.click("Didn't see nose") }
   expect_drafts(tab, ["3333333333", "3333335333", "333333?333", "3333335333"])
 }
 
 test "going back by its key undoes a whole run, and keeps its draft" {
-  tab = open_sliders()
+  tab = open_sliders(start_sketching())
   press_keys(tab, "Nose", ["right", "right", "ctrl+z"])
   expect portrait(tab) == "3333333333" and tab.value("Nose") == "3"
   tab.press("left")
@@ -313,7 +307,7 @@ test "going back by its key undoes a whole run, and keeps its draft" {
 }
 
 test "a drag makes one draft while a key that moves nothing is held" {
-  tab = open_sliders()
+  tab = open_sliders(start_sketching())
   box = tab.bounding_box("Nose")
   press_keys(tab, "Nose", ["left"])
   tab.key_down("a")
@@ -329,7 +323,7 @@ test "a drag makes one draft while a key that moves nothing is held" {
 }
 
 test "a key in the middle of a drag keeps what the drag did" {
-  tab = open_sliders()
+  tab = open_sliders(start_sketching())
   drag_nose(tab)
   for _ in 0..2 { tab.press("left") }
   tab.pointer_up()
@@ -337,7 +331,7 @@ test "a key in the middle of a drag keeps what the drag did" {
 }
 
 test "a key that's held down is one adjustment, and Dot is given where it got to" {
-  tab = start_sketching(number: 7, level: "rookie")
+  tab = start_sketching()
   for _ in 0..6 { tab.click("Mine is closer") }
   tab.focus("Hair color")
   tab.key_down("left")
@@ -361,7 +355,7 @@ test "drawing the thief gives the same drafts and ending by keyboard as by dragg
   set_time_limit(120s)
   var endings = List<List<Text>>()
   for by_key in [true, false] {
-    tab = start_sketching(number: 7, level: "rookie")
+    tab = start_sketching()
     tab.click("Adjust features")
     for i, level in [2, 0, 0, 1, 6, 5, 3, 1, 2, 1] {
       label = Feature.all[i].label
@@ -378,8 +372,7 @@ test "drawing the thief gives the same drafts and ending by keyboard as by dragg
       "3333333333", "2333333333", "2033333333", "2003333333", "2001333333", "2001633333",
       "2001653333", "2001653133", "2001653123", "2001653121",
     ])
-    hand_in(tab)
-    tab.click("Skip to the answer")
+    hand_in_and_skip(tab)
     expect tab.texts(css("h1")) == ["Caught! Dev took the cake."]
     expect tab.count(css(".plot .dot")) == 10
     expect tab.texts(css(".journey > :is(h2, p)")) == [

@@ -1,18 +1,14 @@
 import random
 import test_tabs { BoundingBox, BrowserTab, css, wait }
-import ../helpers/playing { draw, ending_after, start_on_screen, start_sketching, switch_for }
+import ../helpers/playing {
+  desk_after, draw, ending_after, open_sliders, start_on_screen, switch_for,
+}
 import ../helpers/pointing { Hand, Spot, double_press_at, middle_of, press_at }
 import ../helpers/reading { drawn, expect_last_draft, portrait }
 
 with test_tabs
 
 const limit = "Dot needs at least three features."
-
-fn desk_with(stages: [Str]) -> BrowserTab {
-  tab = start_sketching(number: 7, level: "rookie")
-  for levels in stages { draw(tab, levels) }
-  tab
-}
 
 fn draft(tab: BrowserTab) -> Text { tab.texts(css(".poster small")).join("") }
 
@@ -21,7 +17,7 @@ fn locked(tab: BrowserTab) -> List<Feature> {
 }
 
 test "each switch blanks its own feature and disables its slider, and makes a draft either way" {
-  tab = desk_with(["2102114455"])
+  tab = desk_after(["2102114455"])
   expect tab.count(css(".blank-list")) == 0
   for i, feature in Feature.all {
     tab.click(switch_for(feature))
@@ -37,7 +33,7 @@ test "each switch blanks its own feature and disables its slider, and makes a dr
 test "both posters list the blanks in the sliders' order" {
   stages: List<Str> = ["2102114455", "2102??????"]
   list = "Didn't see: eyes, eyebrows, nose, mouth, ears, freckles"
-  tab = desk_with(stages)
+  tab = desk_after(stages)
   expect draft(tab) == "Draft 17" and drawn(tab, ".drafts li:last-child") == "2102??????"
   expect tab.texts(css(".poster p")) == [list]
   expect ending_after(stages).texts(css(".poster p")) == [list]
@@ -47,7 +43,7 @@ test "both posters list the blanks in the sliders' order" {
 }
 
 test "a blank comes back at the level that it had, and going back blanks it again" {
-  tab = desk_with(["2102666666", "2102??????"])
+  tab = desk_after(["2102666666", "2102??????"])
   tab.click("Didn't see nose")
   expect portrait(tab) == "2102??6???" and tab.value("Nose") == "6"
   tab.click("Go back")
@@ -56,14 +52,14 @@ test "a blank comes back at the level that it had, and going back blanks it agai
 }
 
 test "with seven blanks, the other three switches are disabled" {
-  tab = desk_with(["060???????"])
+  tab = desk_after(["060???????"])
   expect locked(tab) == [:hair_length, :hair_color, :curls] and tab.is_visible(limit)
   tab.click("Didn't see ears")
   expect locked(tab) == [] and not tab.is_visible(limit)
 }
 
 test "a switch works by keyboard and keeps the focus, and the keys outlast a disabled slider" {
-  tab = desk_with(["3333336333"])
+  tab = desk_after(["3333336333"])
   _ = tab.bounding_box("Nose")
   tab.focus("Eyebrows")
   for key in ["tab", "space"] { tab.press(key) }
@@ -75,7 +71,7 @@ test "a switch works by keyboard and keeps the focus, and the keys outlast a dis
 }
 
 test "a double click flips a switch once" {
-  tab = desk_with(["3333333333"])
+  tab = desk_after(["3333333333"])
   _ = tab.bounding_box("Nose")
   tab.double_click(each("Didn't see hair length", css("label", text: "Didn't see hair length")))
   expect portrait(tab) == "?333333333" and draft(tab) == "Draft 2"
@@ -83,7 +79,7 @@ test "a double click flips a switch once" {
 
 // This sends the click alone, since moving the focus would let go of the slider.
 test "a switch keeps what a slider that's still held has done" {
-  tab = desk_with(["3333333333"])
+  tab = desk_after(["3333333333"])
   (label, blanked) = each(("Didn't see ears", "33333363?3"), ("Didn't see nose", "333333?333"))
   box = tab.bounding_box("Nose")
   tab.point_at("Nose", box.width * 0.99, box.height / 2.0)
@@ -101,9 +97,7 @@ fn switches_and_sliders(tab: BrowserTab) -> List<BoundingBox> {
 
 test "a second tap on the same spot undoes a switch" {
   set_time_limit(120s)
-  tab = start_on_screen(:finger, each(320, 360, 390, 412))
-  tab.click("Adjust features")
-  wait(1s)
+  tab = open_sliders(start_on_screen(:finger, each(320, 360, 390, 412)))
   (spot, before) = (middle_of(tab, "Didn't see hair color"), switches_and_sliders(tab))
   press_at(tab, :finger, spot)
   expect portrait(tab) == "3?33333333" and tab.texts(css(".poster p")) == ["Didn't see: hair color"]
@@ -116,9 +110,7 @@ test "a second tap on the same spot undoes a switch" {
 // The browser counts taps by the real clock, which a test's fingers can't keep up with.
 test "on a narrow screen too, a double click flips a switch once" {
   set_time_limit(120s)
-  tab = start_on_screen(:mouse, each(320, 360, 390, 412))
-  tab.click("Adjust features")
-  wait(1s)
+  tab = open_sliders(start_on_screen(:mouse, each(320, 360, 390, 412)))
   double_press_at(tab, :mouse, middle_of(tab, "Didn't see hair color"))
   expect_last_draft(tab, "3?33333333", 2)
 }

@@ -1,5 +1,5 @@
 import test_tabs { css, open_tab, wait }
-import ../helpers/playing { ending_for, hand_in }
+import ../helpers/playing { ending_for, hand_in_and_skip }
 import ../helpers/reading { drawn }
 
 with test_tabs
@@ -12,8 +12,7 @@ test "a friend who follows the link sees the same thief" {
   wait(3s)
   thief = drawn(tab, ".thief")
   wait(5s)
-  hand_in(tab)
-  tab.click("Skip to the answer")
+  hand_in_and_skip(tab)
   tab.click("Challenge a friend")
   expect tab.is_visible("Link copied. Your friend will see the same thief.")
 

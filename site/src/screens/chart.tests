@@ -1,15 +1,14 @@
 // The chart as it's laid out and pressed. journey.tests reads back its figures.
 import random { Rng }
 import test_tabs { BrowserTab, css, wait }
-import ../helpers/playing { draw, hand_in, slide, start_on_screen }
+import ../helpers/playing { draw, hand_in_and_skip, slide, start_on_screen }
 import ../helpers/pointing { Hand, Spot, middle_of, point_to, press_at }
 import ../rules/face { Feature }
 
 with test_tabs
 
 fn show_chart(tab: BrowserTab) {
-  hand_in(tab)
-  tab.click("Skip to the answer")
+  hand_in_and_skip(tab)
   wait(2s)
   tab.scroll_by(css("html"), 0.0, tab.bounding_box(css(".chart")).y - 100.0)
 }

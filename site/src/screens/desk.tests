@@ -51,10 +51,7 @@ fn expect_alike(one: BrowserTab, other: BrowserTab) {
 // The thieves are 2001653121 and 5450415306, which differ in every feature.
 test "witnesses to different thieves who act alike see the same desk" {
   set_time_limit(120s)
-  tabs = [
-    start_sketching(number: 7, level: "rookie"),
-    start_sketching(number: 1234, level: "sleuth"),
-  ]
+  tabs = [start_sketching(), start_sketching(number: 1234, level: "sleuth")]
   expect_alike(tabs[0], tabs[1])
   for button in [
     "Show six more", "Pick face 2", "Pick face 6", "Mine is closer", "Pick face 1", "Pick face 3",

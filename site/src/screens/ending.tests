@@ -98,7 +98,7 @@ test "three features can leave a near tie" {
 }
 
 test "Dot measures each guest in turn, and accuses before the thief is shown" {
-  tab = start_sketching(number: 7, level: "rookie")
+  tab = start_sketching()
   draw(tab, "3165143333")
   hand_in(tab)
   wait(1s)
@@ -145,7 +145,7 @@ fn click_at(tab: BrowserTab, x: F64, y: F64) {
 }
 
 test "skipping a moment too late doesn't start the next case" {
-  tab = start_sketching(number: 7, level: "rookie")
+  tab = start_sketching()
   hand_in(tab)
   wait(6200ms)
   skip = tab.bounding_box("Skip to the answer")
@@ -156,7 +156,7 @@ test "skipping a moment too late doesn't start the next case" {
 
 // This holds wherever the layout puts the buttons.
 test "no button that appears by itself can be pressed before it's been seen, and all can soon after" {
-  tab = start_sketching(number: 7, level: each("rookie", "legend"))
+  tab = start_sketching(level: each("rookie", "legend"))
   hand_in(tab)
   var on_show = tab.texts(css("main button")), unseen_for = 0ms
   for _ in 0..100 {

@@ -1,7 +1,7 @@
 import json
 import test_tabs { BrowserTab, css, open_blank_tab, open_tab, wait }
 import ../helpers/notation { digits, portrait_of }
-import ../helpers/playing { draw, ending_for, hand_in, start_sketching }
+import ../helpers/playing { draw, ending_for, hand_in_and_skip, start_sketching }
 import ../helpers/reading { drawn }
 import ../rules/casebook { Casebook }
 import ../rules/face { plain_face }
@@ -21,7 +21,7 @@ test "finished cases from every tab are filed once each, and outlast a reload" {
 }
 
 test "two cases that are under way at once are both filed" {
-  tabs = [start_sketching(number: 7, level: "rookie"), start_sketching(number: 9999)]
+  tabs = [start_sketching(), start_sketching(number: 9999, level: "legend")]
   for tab in tabs { tab.click("Show Dot") }
   for tab in tabs { tab.click("Show her") }
   for tab in tabs {
@@ -47,11 +47,10 @@ test "a damaged casebook doesn't stop the game" {
 }
 
 test "a full disk doesn't spoil the ending, which tells of it" {
-  tab = start_sketching(number: 7, level: "rookie")
+  tab = start_sketching()
   is_full = each(true, false)
   tab.set_storage_full(is_full)
-  hand_in(tab)
-  tab.click("Skip to the answer")
+  hand_in_and_skip(tab)
   expect tab.is_visible("Too close to call. It was Dev.")
   expect tab.is_visible("Your casebook couldn't be saved on this device.") == is_full
 }
@@ -85,8 +84,7 @@ fn finish_case(tab: BrowserTab, levels: Str) {
   tab.click("Watch the door")
   wait(10s)
   draw(tab, levels)
-  hand_in(tab)
-  tab.click("Skip to the answer")
+  hand_in_and_skip(tab)
   tab.click("Back to the kitchen")
 }
 

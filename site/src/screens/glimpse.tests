@@ -1,6 +1,6 @@
 import test_tabs { BoundingBox, BrowserTab, becomes_true, css, open_blank_tab, wait }
 import ../helpers/notation { digits }
-import ../helpers/playing { hand_in, start_case, start_sketching }
+import ../helpers/playing { hand_in_and_skip, start_case, start_sketching }
 import ../helpers/reading { drawn, photographed }
 import ../rules/party { Party }
 
@@ -113,8 +113,7 @@ test "the guest at the door looks the same in the lineup, the report and the cas
   wait(3s)
   expect photographed(tab, ".thief") == thief
   wait(7s)
-  hand_in(tab)
-  tab.click("Skip to the answer")
+  hand_in_and_skip(tab)
   expect photographed(tab, ".lineup .exposed") == thief
   expect photographed(tab, ".likeness figure:last-child") == thief
   tab.click("Back to the kitchen")
@@ -157,10 +156,9 @@ test "the thief waits while the tab is hidden" {
 }
 
 test "nothing but the door is on show during the look, whatever happened in the case before" {
-  tab = start_sketching()
+  tab = start_sketching(level: "legend")
   tab.set_storage_full(each(false, true))
-  hand_in(tab)
-  tab.click("Skip to the answer")
+  hand_in_and_skip(tab)
   ways_out: List<Text> = ["Next case", "Back to the kitchen"]
   for button in tab.texts(css(".next button")) {
     if not ways_out.has(button) { tab.click(button) }

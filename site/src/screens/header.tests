@@ -17,7 +17,7 @@ test "the rules open from the first screen, but can't cover the glimpse" {
 }
 
 test "giving up asks first" {
-  tab = start_sketching()
+  tab = start_sketching(level: "legend")
   expect tab.is_visible("Case 7 · Legend")
   tab.click("Pick face 1")
   sketched = portrait(tab)

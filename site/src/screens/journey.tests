@@ -1,5 +1,7 @@
 import test_tabs { BrowserTab, css }
-import ../helpers/playing { draw, ending_after, ending_for, hand_in, slide, start_sketching }
+import ../helpers/playing {
+  draw, ending_after, ending_for, hand_in_and_skip, slide, start_sketching,
+}
 import ../helpers/reading { drawn, offers }
 
 with test_tabs
@@ -7,15 +9,14 @@ with test_tabs
 // The thief is 2001653121. The drafts are 19, 16, 13, 16 and 21 steps off, and the third and fourth
 // are gone back on.
 fn overdo_it() -> BrowserTab {
-  tab = start_sketching(number: 7, level: "rookie")
+  tab = start_sketching()
   tab.click("Adjust features")
   slide(tab, "Eyes", 6)
   slide(tab, "Curls", 0)
   slide(tab, "Nose", 0)
   tab.click("Back to draft 2")
   slide(tab, "Eyes", 1)
-  hand_in(tab)
-  tab.click("Skip to the answer")
+  hand_in_and_skip(tab)
   tab
 }
 
@@ -97,12 +98,11 @@ test "an untouched portrait has a chart of one dot" {
 
 test "a pick is credited with the steps that it gained" {
   // The thief's hair is at levels 2 and 0, which is 4 steps from the plain face's.
-  tab = start_sketching(number: 7, level: "rookie")
+  tab = start_sketching()
   while not offers(tab).has("2033333333") { tab.click("Show six more") }
   place = offers(tab).find("2033333333") else panic("it's on offer")
   tab.click("Pick face {place + 1}")
-  hand_in(tab)
-  tab.click("Skip to the answer")
+  hand_in_and_skip(tab)
   expect tab.texts(css(".journey > p"))
     == ["Picking took you 4 steps closer. No draft was closer than the one you handed in."]
 }
@@ -128,14 +128,13 @@ test "the chart's foot has as many draft numbers as fit" {
   set_time_limit(120s)
   (drafts, width, stride) =
     each((1, 320, 1), (9, 320, 1), (17, 320, 2), (17, 1280, 1), (45, 320, 5))
-  tab = start_sketching(number: 7, level: "rookie")
+  tab = start_sketching()
   for _ in 1..drafts {
     tab.click("Pick the closest")
     tab.press("m")
   }
 
-  hand_in(tab)
-  tab.click("Skip to the answer")
+  hand_in_and_skip(tab)
   tab.resize(width, 800)
   expect numbers_shown(tab) == List.filled_by(drafts.ceil_div(stride), i => 1 + i * stride)
 }
@@ -189,12 +188,11 @@ test "a draft's verdict leaves its blanks out, though its height doesn't" {
 }
 
 test "the note is there if any draft has a blank, even one that was gone back on" {
-  tab = start_sketching(number: 7, level: "rookie")
+  tab = start_sketching()
   has_blank = each(true, false)
   draw(tab, if has_blank { "?333333333" } else { "2333333333" })
   tab.click("Go back")
-  hand_in(tab)
-  tab.click("Skip to the answer")
+  hand_in_and_skip(tab)
   expect tab.texts(css(".journey h2")) == ["No fiddling in this portrait"]
   expect tab.count(css(".journey :is(.note, .switched)")) == if has_blank { 3 } else { 0 }
 }

@@ -53,11 +53,11 @@ test "no guest is on the page while the witness sketches" {
 
 // If the variations were dealt from the case's number, they'd be tied to the thief.
 test "two witnesses to the same case are offered different faces" {
-  expect offers(start_sketching(number: 7)) != offers(start_sketching(number: 7))
+  expect offers(start_sketching()) != offers(start_sketching())
 }
 
 test "with one of its features blank, a round offers the other's six remaining levels" {
-  tab = start_sketching(number: 7, level: "rookie")
+  tab = start_sketching()
   first_six = offers(tab)
   (switch, asked, expected) = each(
     ("Didn't see hair color", "hair length", ["0?", "1?", "2?", "4?", "5?", "6?"]),
@@ -73,7 +73,7 @@ test "with one of its features blank, a round offers the other's six remaining l
 }
 
 test "with both blank, a round has no offers, and just leads on to the next" {
-  tab = start_sketching(number: 7, level: "rookie")
+  tab = start_sketching()
   first_six = offers(tab)
   switches = ["Didn't see hair length", "Didn't see hair color"]
   for switch in switches { tab.click(switch) }
@@ -113,7 +113,7 @@ test "each round has the switches of its own features, and says why one is disab
 }
 
 test "a whole-face round has six different offers, even with seven blanks" {
-  tab = start_sketching(number: 7, level: "rookie")
+  tab = start_sketching()
   draw(tab, "060???????")
   tab.click("Pick the closest")
   for _ in 0..5 { tab.press("m") }

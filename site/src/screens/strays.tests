@@ -1,7 +1,7 @@
 // Clicks and touches that land on a slider without being meant for it.
 import random { Rng }
 import test_tabs { BoundingBox, BrowserTab, css, wait }
-import ../helpers/playing { press_keys, start_on_screen }
+import ../helpers/playing { hand_in_and_skip, open_sliders, press_keys, start_on_screen }
 import ../helpers/pointing {
   Hand, Spot, double_press_at, land_at, middle_of, press_at, slide_to, track_at,
 }
@@ -27,7 +27,7 @@ test "a double tap answers the last round, and isn't fiddling" {
   expect tab.count(css(".slider")) == 10
   expect_last_draft(tab, "3333333333", 7)
   wait(1s)
-  for button in ["Show Dot", "Skip to the answer"] { tab.click(button) }
+  hand_in_and_skip(tab)
   expect tab.texts(css(".journey h2")) == ["No fiddling in this portrait"]
 }
 
@@ -154,18 +154,11 @@ test "quick presses that are meant for the sliders all count" {
   expect_last_draft(tab, "3613333333", 11)
 }
 
-fn open_sliders() -> BrowserTab {
-  tab = start_on_screen(:finger, 390)
-  tab.click("Adjust features")
-  wait(1s)
-  tab
-}
-
 fn Spot.moved(self, right: F64, down: F64) -> Spot { Spot { x: @x + right, y: @y + down } }
 
 test "a pinch or a scroll with two fingers changes nothing" {
   set_time_limit(120s)
-  tab = open_sliders()
+  tab = open_sliders(start_on_screen(:finger, 390))
   words = middle_of(tab, css("label", text: "Face shape"))
   first = track_at(tab, "Hair color", 5)
   (second, first_down, second_down) = each(
@@ -188,7 +181,7 @@ test "a pinch or a scroll with two fingers changes nothing" {
 
 test "two fingers can each drag a slider" {
   set_time_limit(120s)
-  tab = open_sliders()
+  tab = open_sliders(start_on_screen(:finger, 390))
   tab.scroll_by(css(".easel"), 0.0, 400.0)
   for (finger, label, level) in [(1, "Nose", 6), (2, "Ears", 0)] {
     land_at(tab, track_at(tab, label, 3), finger: finger)
@@ -241,7 +234,7 @@ fn ends_of(tab: BrowserTab, stroke: Stroke, label: Str) -> (Spot, Spot) {
 
 test "while two fingers are down, only a drag along a slider moves it" {
   set_time_limit(3m)
-  tab = open_sliders()
+  tab = open_sliders(start_on_screen(:finger, 390))
   var dice = random.new(each(1, 2)), levels = List.filled(10, 3), draft_count = 1
   for turn in 0..12 {
     row = dice.below(4)
@@ -269,7 +262,7 @@ test "while two fingers are down, only a drag along a slider moves it" {
 // The browser sends no pointer events for such a finger.
 test "a finger that joins a scroll doesn't move the slider that it lands on" {
   set_time_limit(120s)
-  tab = open_sliders()
+  tab = open_sliders(start_on_screen(:finger, 390))
   words = middle_of(tab, css("label", text: "Face shape"))
   land_at(tab, words)
   slide_to(tab, words.moved(0.0, -40.0))
@@ -280,7 +273,7 @@ test "a finger that joins a scroll doesn't move the slider that it lands on" {
 
 test "a second finger sends a thumb back at once, wherever it lands" {
   set_time_limit(120s)
-  tab = open_sliders()
+  tab = open_sliders(start_on_screen(:finger, 390))
   tab.click("Didn't see curls")
   for other in [
     track_at(tab, "Curls", 1),
@@ -299,7 +292,7 @@ test "a second finger sends a thumb back at once, wherever it lands" {
 
 test "a stray finger neither splits a drag nor ends a run" {
   set_time_limit(120s)
-  tab = open_sliders()
+  tab = open_sliders(start_on_screen(:finger, 390))
   land_at(tab, track_at(tab, "Curls", 3))
   slide_to(tab, track_at(tab, "Curls", 5))
   land_at(tab, track_at(tab, "Hair color", 0), finger: 2)
