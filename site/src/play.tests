@@ -1,5 +1,6 @@
 import random { Rng }
 import test_tabs { BrowserTab, css }
+import ./helpers/notation { with_mark }
 import ./helpers/playing { hand_in_and_skip, slide, start_sketching, switch_for }
 import ./helpers/reading { drawn, portrait }
 import ./rules/sketchbook { Offer }
@@ -26,10 +27,6 @@ const asked = [(0, 1), (2, 3), (4, 5), (6, 7), (8, 9)]
 fn ModelDraft.has_offers(self) -> Bool {
   (first, second) = asked.get(@round) else return true
   @levels[first] != '?' or @levels[second] != '?'
-}
-
-fn with_mark(levels: Str, feature: Feature, mark: Str) -> Text {
-  "{levels[..Int(feature)]}{mark}{levels[Int(feature) + 1..]}"
 }
 
 // Looks back through the drafts that led to `at` for the last level that a feature had.

@@ -1,5 +1,5 @@
 // Faces and portraits as the tests write them.
-import ../rules/face { Face, Level, plain_face }
+import ../rules/face { Face, Feature, Level, plain_face }
 import ../rules/portrait { Portrait }
 
 // A face is written as its ten levels, such as "3333333333".
@@ -15,4 +15,9 @@ pub fn portrait_of(text: Str) -> Portrait {
   }
 
   Portrait { levels }
+}
+
+// Returns the portrait with a digit or a ? in the place of one feature.
+pub fn with_mark(levels: Str, feature: Feature, mark: Str) -> Text {
+  "{levels[..Int(feature)]}{mark}{levels[Int(feature) + 1..]}"
 }

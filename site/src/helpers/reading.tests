@@ -97,13 +97,24 @@ pub fn offers(tab: BrowserTab) -> List<Text> {
   List.filled_by(6, i => drawn(tab, ".offer:nth-child({i + 1})"))
 }
 
+fn drafts(tab: BrowserTab) -> List<Text> {
+  List.filled_by(tab.count(css(".drafts li")), i => drawn(tab, ".drafts li:nth-child({i + 1})"))
+}
+
 // The portrait has to be the last of `count` drafts, and any sliders have to show it.
 pub fn expect_last_draft(tab: BrowserTab, face: Str, count: Int) {
   expect portrait(tab) == face
   expect tab.texts(css(".poster small")) == ["Draft {count}"]
   expect tab.count(css(".drafts li")) == count
+  expect tab.texts(css(".drafts [aria-pressed=true]")) == ["{count}"]
   if tab.count(css(".slider")) == 0 { return }
   for i, feature in Feature.all {
     if face[i] != '?' { expect tab.value(feature.label) == face[i..i + 1] }
   }
+}
+
+// The same, and every earlier draft is read back too.
+pub fn expect_drafts(tab: BrowserTab, faces: List<Text>) {
+  expect drafts(tab) == faces
+  expect_last_draft(tab, faces[faces.size - 1], faces.size)
 }

@@ -1,6 +1,6 @@
 // A blank has to look like no level, and has to leave the other features readable.
 import test_tabs
-import ../helpers/notation { portrait_of }
+import ../helpers/notation { portrait_of, with_mark }
 import ../helpers/playing { desk_after }
 import ../rules/face { Feature }
 import ./camera { Camera, Picture, Screenshots }
@@ -9,12 +9,8 @@ import ./sheets { portraits }
 
 with test_tabs, Screenshots = process("screenshots.mjs")
 
-fn replaced(text: Str, feature: Feature, mark: Str) -> Text {
-  "{text[..Int(feature)]}{mark}{text[Int(feature) + 1..]}"
-}
-
 fn scale_in(text: Str, feature: Feature) -> List<Text> {
-  List.filled_by(7, level => replaced(text, feature, "{level}"))
+  List.filled_by(7, level => with_mark(text, feature, "{level}"))
 }
 
 // The pencil is a cool gray, and every ink and crayon is warm or purple.
@@ -26,7 +22,7 @@ fn pencil_in(picture: Picture) -> Int {
 test "a blank is painted in pencil, and unlike every level" {
   set_time_limit(180s)
   base = each("3333333333", "6666666666", "0000000000")
-  texts = Feature.all.flat_map(feature => [replaced(base, feature, "?")] + scale_in(base, feature))
+  texts = Feature.all.flat_map(feature => [with_mark(base, feature, "?")] + scale_in(base, feature))
   for at, row in portraits(texts.map(portrait_of), 5, 224).chunks(8) {
     (blank, levels) = (row[0], row[1..])
     is_pencil = pencil_in(blank) >= 50 and levels.all(level => pencil_in(level) == 0)
@@ -57,7 +53,7 @@ test "no blank hides a step of another feature" {
   set_time_limit(180s)
   feature = each(Feature.all)
   others = Feature.all.filter(other => other != feature)
-  bases = others.map(other => replaced("3333333333", other, "?"))
+  bases = others.map(other => with_mark("3333333333", other, "?"))
     + ["???????333", "333???????", "?3?3?3????"]
 
   // Hair of no length is just a cap, which has about half of the plain face's color to change.

@@ -1,17 +1,12 @@
 import random
 import test_tabs { BoundingBox, BrowserTab, css, wait }
 import ../helpers/playing { hand_in_and_skip, open_sliders, press_keys, slide, start_sketching }
-import ../helpers/reading { drawn, portrait }
+import ../helpers/pointing {
+  Gesture, drag_nose, grab, middle_of, perform, point_to, slide_to, track_at, use_chromium,
+}
+import ../helpers/reading { drawn, expect_drafts, portrait }
 
 with test_tabs
-
-// Presses on the nose's slider and drags it to its far end, without letting go.
-fn drag_nose(tab: BrowserTab) {
-  box = tab.bounding_box("Nose")
-  tab.point_at("Nose", box.width * 0.5, box.height / 2.0)
-  tab.pointer_down()
-  for share in [0.65, 0.8, 0.99] { tab.point_at("Nose", box.width * share, box.height / 2.0) }
-}
 
 test "each slider changes its own feature, and going back undoes them in turn" {
   tab = open_sliders(start_sketching())
@@ -55,8 +50,8 @@ test "a double click on the last round doesn't move the slider that appears unde
   tab.resize(1280, 800)
   for _ in 0..5 { tab.click("Pick face 1") }
 
-  // Measuring moves the test to Chromium, where the second click lands on whatever is there.
-  _ = tab.bounding_box("Pick face 1")
+  // There the second click lands on whatever has taken the face's place.
+  use_chromium(tab)
   tab.double_click("Pick face 1")
   expect tab.texts(css(".poster small")) == ["Draft 7"]
 }
@@ -96,55 +91,12 @@ test "a second finger on another slider keeps what the first one did" {
 test "scrolling with a finger that lands on a slider doesn't move it" {
   tab = open_sliders(start_sketching())
   tab.resize(390, 664)
-  box = tab.bounding_box("Hair color")
-  tab.finger_down("Hair color", box.width * 0.05, box.height / 2.0)
-  tab.finger_move("Hair color", box.width * 0.05, -150.0)
+  start = track_at(tab, "Hair color", 0)
+  grab(tab, :finger, "Hair color", 0)
+  slide_to(tab, start.moved(0.0, -170.0))
   tab.finger_up()
-  expect tab.bounding_box("Hair color").y < box.y
+  expect middle_of(tab, "Hair color").y < start.y
   expect portrait(tab) == "3333333333" and tab.value("Hair color") == "3"
-}
-
-// The thumb's middle stops 12 pixels short of each end.
-fn thumb_x(slider: BoundingBox, level: Int) -> F64 {
-  12.0 + (slider.width - 24.0) * F64(level) / 6.0
-}
-
-type Gesture = tap | finger_drag | mouse_drag | scroll
-
-// Makes a gesture on a slider, from one level toward another. Returns the level that it asks for.
-fn perform(tab: BrowserTab, gesture: Gesture, label: Str, from: Int, to: Int) -> Int? {
-  tab.hover(label)
-  box = tab.bounding_box(label)
-  (start, end, y) = (thumb_x(box, from), thumb_x(box, to), box.height / 2.0)
-  match gesture {
-    :tap => {
-      tab.finger_down(label, end, y)
-      tab.finger_up()
-    }
-    :finger_drag => {
-      tab.finger_down(label, start, y)
-      tab.finger_move(label, end, y)
-      tab.finger_up()
-    }
-    :mouse_drag => {
-      tab.point_at(label, start, y)
-      tab.pointer_down()
-      tab.point_at(label, end, y + 60.0)
-      tab.pointer_up()
-    }
-    :scroll => {
-      tab.finger_down(label, start, y)
-      tab.finger_move(
-        label,
-        start + F64(to - from) * 5.0,
-        if box.y > 600.0 { -90.0 } else { 130.0 },
-      )
-      tab.finger_up()
-      return none
-    }
-  }
-
-  to
 }
 
 test "a gesture changes just what it asks for, and the sliders and the drafts agree" {
@@ -155,9 +107,10 @@ test "a gesture changes just what it asks for, and the sliders and the drafts ag
   for turn in 0..4 * Gesture.all.size {
     feature = Feature.all[dice.below(10)]
     gesture = Gesture.all[turn % Gesture.all.size]
-    asked = perform(tab, gesture, feature.label, dice.below(7), dice.below(7))
-    if asked is some(level) and level != levels[Int(feature)] {
-      levels[Int(feature)] = level
+    (from, to) = (dice.below(7), dice.below(7))
+    perform(tab, gesture, feature.label, from, to)
+    if gesture != :scroll and to != levels[Int(feature)] {
+      levels[Int(feature)] = to
       draft_count += 1
     }
 
@@ -174,10 +127,9 @@ test "a drag that carries on after going back still makes a draft" {
   tab = open_sliders(start_sketching())
   slide(tab, "Nose", 6)
   drag_nose(tab)
-  box = tab.bounding_box("Nose")
-  tab.point_at("Nose", box.width * 0.65, box.height / 2.0)
+  point_to(tab, track_at(tab, "Nose", 4))
   tab.press("ctrl+z")
-  tab.point_at("Nose", box.width * 0.99, box.height / 2.0)
+  point_to(tab, track_at(tab, "Nose", 6))
   tab.pointer_up()
   expect portrait(tab) == "3333336333" and tab.texts(css(".poster small")) == ["Draft 3"]
 }
@@ -185,33 +137,20 @@ test "a drag that carries on after going back still makes a draft" {
 test "whatever key interrupts a drag, and wherever it ends, the portrait on show is a draft" {
   set_time_limit(120s)
   tab = open_sliders(start_sketching())
-  box = tab.bounding_box("Nose")
   for key in ["ctrl+z", "right", "tab", "escape"] {
     for end in 0..=6 {
       slide(tab, "Nose", 1)
       slide(tab, "Nose", 5)
-      tab.point_at("Nose", thumb_x(box, 5), box.height / 2.0)
-      tab.pointer_down()
-      tab.point_at("Nose", thumb_x(box, 2), box.height / 2.0)
+      grab(tab, :mouse, "Nose", 5)
+      point_to(tab, track_at(tab, "Nose", 2))
       tab.press(key)
-      tab.point_at("Nose", thumb_x(box, end), box.height / 2.0)
+      point_to(tab, track_at(tab, "Nose", end))
       tab.pointer_up()
 
       shown = "333333{tab.value("Nose")}333"
       expect portrait(tab) == shown and drawn(tab, ".drafts [aria-pressed=true]") == shown
     }
   }
-}
-
-fn drafts(tab: BrowserTab) -> List<Text> {
-  List.filled_by(tab.count(css(".drafts li")), i => drawn(tab, ".drafts li:nth-child({i + 1})"))
-}
-
-// The last of these drafts has to be the open one, on the poster.
-fn expect_drafts(tab: BrowserTab, faces: List<Text>) {
-  expect drafts(tab) == faces and portrait(tab) == faces[faces.size - 1]
-  expect tab.texts(css(".drafts [aria-pressed=true]")) == ["{faces.size}"]
-  expect tab.texts(css(".poster small")) == ["Draft {faces.size}"]
 }
 
 test "a run of presses has one draft, which follows each press" {
@@ -261,7 +200,7 @@ test "a pause doesn't end a run, and a drag does" {
   press_keys(tab, "Eyes", ["end"])
   wait(10s)
   tab.press("left")
-  _ = perform(tab, each(Gesture.mouse_drag, Gesture.finger_drag, Gesture.tap), "Eyes", 5, 1)
+  perform(tab, each(Gesture.mouse_drag, Gesture.finger_drag, Gesture.tap), "Eyes", 5, 1)
   press_keys(tab, "Eyes", ["right", "right"])
   expect_drafts(tab, ["3333333333", "3333533333", "3333133333", "3333333333"])
 }
@@ -270,11 +209,11 @@ test "a tap that changes nothing ends a run, and a scroll doesn't" {
   tab = open_sliders(start_sketching())
   tab.resize(390, 900)
   press_keys(tab, "Eyes", ["end", "left"])
-  _ = perform(tab, :scroll, "Eyes", 1, 1)
+  perform(tab, :scroll, "Eyes", 1, 1)
   tab.press("left")
   expect_drafts(tab, ["3333333333", "3333433333"])
   wait(1s)
-  _ = perform(tab, :tap, "Eyes", 4, 4)
+  perform(tab, :tap, "Eyes", 4, 4)
   tab.press("right")
   expect_drafts(tab, ["3333333333", "3333433333", "3333533333"])
 }
@@ -308,14 +247,12 @@ test "going back by its key undoes a whole run, and keeps its draft" {
 
 test "a drag makes one draft while a key that moves nothing is held" {
   tab = open_sliders(start_sketching())
-  box = tab.bounding_box("Nose")
   press_keys(tab, "Nose", ["left"])
   tab.key_down("a")
-  tab.point_at("Nose", thumb_x(box, 4), box.height / 2.0)
-  tab.pointer_down()
+  grab(tab, :mouse, "Nose", 4)
   for level in [5, 6] {
     tab.key_repeat("a")
-    tab.point_at("Nose", thumb_x(box, level), box.height / 2.0)
+    point_to(tab, track_at(tab, "Nose", level))
   }
 
   tab.pointer_up()
@@ -364,7 +301,7 @@ test "drawing the thief gives the same drafts and ending by keyboard as by dragg
           tab.press_in(label, if level < 3 { "left" } else { "right" })
         }
       } else {
-        _ = perform(tab, :mouse_drag, label, 3, level)
+        perform(tab, :mouse_drag, label, 3, level)
       }
     }
 

@@ -1,9 +1,10 @@
 import random
 import test_tabs { BoundingBox, BrowserTab, css, wait }
+import ../helpers/notation { with_mark }
 import ../helpers/playing {
   desk_after, draw, ending_after, open_sliders, start_on_screen, switch_for,
 }
-import ../helpers/pointing { Hand, Spot, double_press_at, middle_of, press_at }
+import ../helpers/pointing { Hand, Spot, double_press_at, grab, middle_of, press_at, use_chromium }
 import ../helpers/reading { drawn, expect_last_draft, portrait }
 
 with test_tabs
@@ -21,7 +22,7 @@ test "each switch blanks its own feature and disables its slider, and makes a dr
   expect tab.count(css(".blank-list")) == 0
   for i, feature in Feature.all {
     tab.click(switch_for(feature))
-    expect portrait(tab) == "{"2102114455"[..i]}?{"2102114455"[i + 1..]}"
+    expect portrait(tab) == with_mark("2102114455", feature, "?")
     expect Feature.all.filter(other => tab.is_disabled(other.label)) == [feature]
     expect Feature.all.filter(other => tab.is_checked(switch_for(other))) == [feature]
     expect tab.attribute(feature.label, "aria-valuetext") == "not seen"
@@ -60,7 +61,9 @@ test "with seven blanks, the other three switches are disabled" {
 
 test "a switch works by keyboard and keeps the focus, and the keys outlast a disabled slider" {
   tab = desk_after(["3333336333"])
-  _ = tab.bounding_box("Nose")
+
+  // What becomes of the focus when its slider is disabled is up to the real browser.
+  use_chromium(tab)
   tab.focus("Eyebrows")
   for key in ["tab", "space"] { tab.press(key) }
   expect portrait(tab) == "333333?333" and tab.is_focused("Didn't see nose")
@@ -72,7 +75,9 @@ test "a switch works by keyboard and keeps the focus, and the keys outlast a dis
 
 test "a double click flips a switch once" {
   tab = desk_after(["3333333333"])
-  _ = tab.bounding_box("Nose")
+
+  // How a label passes its clicks on to its switch is up to the real browser.
+  use_chromium(tab)
   tab.double_click(each("Didn't see hair length", css("label", text: "Didn't see hair length")))
   expect portrait(tab) == "?333333333" and draft(tab) == "Draft 2"
 }
@@ -81,9 +86,7 @@ test "a double click flips a switch once" {
 test "a switch keeps what a slider that's still held has done" {
   tab = desk_after(["3333333333"])
   (label, blanked) = each(("Didn't see ears", "33333363?3"), ("Didn't see nose", "333333?333"))
-  box = tab.bounding_box("Nose")
-  tab.point_at("Nose", box.width * 0.99, box.height / 2.0)
-  tab.pointer_down()
+  grab(tab, :mouse, "Nose", 6)
   tab.fire_event(label, "change")
   tab.pointer_up()
   expect portrait(tab) == blanked and draft(tab) == "Draft 3"

@@ -1,5 +1,6 @@
 import test_tabs { BrowserTab, css, wait }
 import ../helpers/playing { draw, ending_after, ending_for, hand_in, start_sketching }
+import ../helpers/pointing { middle_of, press_at }
 import ../helpers/reading { drawn, photographed, portrait }
 
 with test_tabs
@@ -136,21 +137,13 @@ test "the next case has a new thief and a clean sketchbook" {
   expect tab.count(css(".drafts li")) == 1
 }
 
-// Clicks a point of the window, whatever is there.
-fn click_at(tab: BrowserTab, x: F64, y: F64) {
-  page = tab.bounding_box(css(".page"))
-  tab.point_at(css(".page"), x - page.x, y - page.y)
-  tab.pointer_down()
-  tab.pointer_up()
-}
-
 test "skipping a moment too late doesn't start the next case" {
   tab = start_sketching()
   hand_in(tab)
   wait(6200ms)
-  skip = tab.bounding_box("Skip to the answer")
+  skip = middle_of(tab, "Skip to the answer")
   wait(500ms)
-  click_at(tab, skip.x + skip.width / 2.0, skip.y + skip.height / 2.0)
+  press_at(tab, :mouse, skip)
   expect tab.texts(css("h1")) == ["Too close to call. It was Dev."]
 }
 

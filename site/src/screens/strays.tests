@@ -154,8 +154,6 @@ test "quick presses that are meant for the sliders all count" {
   expect_last_draft(tab, "3613333333", 11)
 }
 
-fn Spot.moved(self, right: F64, down: F64) -> Spot { Spot { x: @x + right, y: @y + down } }
-
 test "a pinch or a scroll with two fingers changes nothing" {
   set_time_limit(120s)
   tab = open_sliders(start_on_screen(:finger, 390))
