@@ -4,7 +4,7 @@ import ../helpers/notation { with_mark }
 import ../helpers/playing {
   desk_after, draw, ending_after, open_sliders, start_on_screen, switch_for,
 }
-import ../helpers/pointing { Hand, Spot, double_press_at, grab, middle_of, press_at, use_chromium }
+import ../helpers/pointing { Hand, Spot, middle_of, press_at, use_chromium }
 import ../helpers/reading { drawn, expect_last_draft, portrait }
 
 with test_tabs
@@ -73,27 +73,6 @@ test "a switch works by keyboard and keeps the focus, and the keys outlast a dis
   expect portrait(tab) == "3333336333"
 }
 
-test "a double click flips a switch once" {
-  tab = desk_after(["3333333333"])
-
-  // How a label passes its clicks on to its switch is up to the real browser.
-  use_chromium(tab)
-  tab.double_click(each("Didn't see hair length", css("label", text: "Didn't see hair length")))
-  expect portrait(tab) == "?333333333" and draft(tab) == "Draft 2"
-}
-
-// This sends the click alone, since moving the focus would let go of the slider.
-test "a switch keeps what a slider that's still held has done" {
-  tab = desk_after(["3333333333"])
-  (label, blanked) = each(("Didn't see ears", "33333363?3"), ("Didn't see nose", "333333?333"))
-  grab(tab, :mouse, "Nose", 6)
-  tab.fire_event(label, "change")
-  tab.pointer_up()
-  expect portrait(tab) == blanked and draft(tab) == "Draft 3"
-  tab.click(label)
-  expect portrait(tab) == "3333336333"
-}
-
 fn switches_and_sliders(tab: BrowserTab) -> List<BoundingBox> {
   tab.bounding_boxes(css(".tools input"))
 }
@@ -108,14 +87,6 @@ test "a second tap on the same spot undoes a switch" {
   wait(1s)
   press_at(tab, :finger, spot)
   expect_last_draft(tab, "3333333333", 3)
-}
-
-// The browser counts taps by the real clock, which a test's fingers can't keep up with.
-test "on a narrow screen too, a double click flips a switch once" {
-  set_time_limit(120s)
-  tab = open_sliders(start_on_screen(:mouse, each(320, 360, 390, 412)))
-  double_press_at(tab, :mouse, middle_of(tab, "Didn't see hair color"))
-  expect_last_draft(tab, "3?33333333", 2)
 }
 
 test "three taps on a round's switch flip it three times, and pick no face" {

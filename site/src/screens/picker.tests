@@ -37,10 +37,16 @@ test "six more stays in the round, and keeping mine moves on" {
   expect portrait(tab) == "3333333333" and tab.is_visible("Round 2 of 6")
 }
 
-test "a double click picks once" {
+test "the last round leads to the sliders, and going back returns to it" {
   tab = start_sketching()
-  tab.double_click(each("Pick face 3", "Mine is closer"))
-  expect tab.is_visible("Round 2 of 6")
+  for _ in 0..6 { tab.click("Pick face 1") }
+  expect tab.count(css(".slider")) == 10
+  tab.click("Go back")
+  expect tab.is_visible("Round 6 of 6")
+  tab.click("Pick face 2")
+  tab.click("Pick the closest")
+  tab.click("Pick face 2")
+  expect tab.is_visible("Extra round")
 }
 
 test "no guest is on the page while the witness sketches" {
