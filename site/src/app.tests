@@ -1,11 +1,33 @@
-import test_tabs { BoundingBox, BrowserTab, css, open_tab, wait }
-import ./helpers/playing { draw, hand_in, hand_in_and_skip, start_sketching }
+import test_tabs { BoundingBox, BrowserTab, css, open_blank_tab, open_tab, role, wait }
+import ./helpers/playing { draw, hand_in, hand_in_and_skip, slide, start_sketching }
+import ./helpers/reading { portrait }
 
 // These seven blanks have the longest names.
 const longest_list = "????0?1?5?"
 
 test "the first screen sets the scene" with test_tabs {
   expect open_tab("/").texts(css("h1")) == ["Sketch the Cake Thief"]
+}
+
+test "README.md's example plays as shown, even over a casebook that can't be read" with test_tabs {
+  tab = open_blank_tab()
+  if each(false, true) { tab.store(:local, "casebook", "cake") }
+  tab.visit("/?case=7&level=rookie")
+  expect tab.count(role(:alert)) == 0
+  tab.set_frame_rate(10)
+  tab.click("Watch the door")
+  wait(10s)
+  tab.click("Adjust features")
+  slide(tab, "Hair length", 2)
+  slide(tab, "Hair color", 0)
+  expect portrait(tab) == "2033333333"
+  for button in ["Show Dot", "Show her", "Skip to the answer"] { tab.click(button) }
+  expect tab.texts(css("h1")) == ["Caught! Dev took the cake."]
+  expect tab.is_visible("Dev was 4 steps closer to your portrait than anyone else. Elementary!")
+  expect tab.texts(css(".lineup small")) == [19, 23, 23, 15, 23, 21].map(steps => "{steps} steps")
+  expect not tab.screen().lower_ascii().contains("casebook")
+  tab.reload()
+  expect tab.texts(css(".gallery h2 small")) == ["1 caught in 1 case"]
 }
 
 test "every screen fits a small phone" with test_tabs {

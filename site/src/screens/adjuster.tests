@@ -21,3 +21,11 @@ test "each slider changes its own feature, and going back undoes them in turn" {
 
   expect tab.value("Nose") == "3"
 }
+
+test "a screen reader is told where a slider is, and which way it runs" {
+  tab = start_sketching()
+  for _ in 0..6 { tab.click("Mine is closer") }
+  expect tab.attribute("Nose", "aria-valuetext") == "4 of 7, from button to big"
+  slide(tab, "Nose", 6)
+  expect tab.attribute("Nose", "aria-valuetext") == "7 of 7, from button to big"
+}

@@ -17,6 +17,20 @@ test "a double click picks once" {
   expect tab.is_visible("Round 2 of 6")
 }
 
+test "both clicks of a double click on \"Go back\" count" {
+  set_time_limit(120s)
+  tab = start_on_screen(:mouse, 1280)
+  for _ in 0..3 {
+    tab.click("Mine is closer")
+    wait(1s)
+  }
+
+  double_press_at(tab, :mouse, middle_of(tab, "Go back"))
+  expect tab.texts(css(".drafts [aria-pressed=true]")) == ["2"]
+    and tab.count(css(".drafts li")) == 4
+  expect tab.is_visible("Round 2 of 6")
+}
+
 test "a double click flips a switch once" {
   tab = desk_after(["3333333333"])
 
@@ -62,6 +76,23 @@ test "a second after that double tap, a tap moves the slider" {
   wait(1s)
   press_at(tab, :finger, track_at(tab, "Face shape", 6))
   expect_last_draft(tab, "3336333333", 8)
+}
+
+test "a second tap is part of the series only if it's both soon and near" {
+  set_time_limit(120s)
+  (gap, left, face, count) = each(
+    (400ms, 0.0, "3333333333", 7),
+    (150ms, 20.0, "3333333333", 7),
+    (600ms, 0.0, "3336333333", 8),
+    (150ms, 40.0, "3334333333", 8),
+  )
+
+  tab = reach_last_round(:finger, 390)
+  spot = middle_of(tab, "Mine is closer")
+  press_at(tab, :finger, spot)
+  wait(gap)
+  press_at(tab, :finger, spot.moved(-left, 0.0))
+  expect_last_draft(tab, face, count)
 }
 
 test "a double click on any face of the last round gives exactly that face" {

@@ -80,7 +80,7 @@ test "a key in the middle of a drag keeps what the drag did" {
   expect_drafts(tab, ["3333333333", "3333336333", "3333334333"])
 }
 
-// This sends the click alone, since moving the focus would let go of the slider.
+// This sends the change alone, since moving the focus would let go of the slider.
 test "a switch keeps what a slider that's still held has done" {
   tab = desk_after(["3333333333"])
   (label, blanked) = each(("Didn't see ears", "33333363?3"), ("Didn't see nose", "333333?333"))
@@ -93,6 +93,15 @@ test "a switch keeps what a slider that's still held has done" {
 }
 
 // This sends the click alone, since moving the focus would let go of the slider.
+test "opening the other tool keeps what a slider that's still held has done" {
+  tab = open_sliders(start_sketching())
+  drag_nose(tab)
+  tab.fire_event("Pick the closest", "click")
+  expect tab.is_visible("Round 1 of 6")
+  expect_drafts(tab, ["3333333333", "3333336333"])
+}
+
+// This sends the click alone, since moving the focus would let go of the slider.
 test "Dot is given the portrait that's on show, even if a slider is still held" {
   tab = start_sketching()
   for _ in 0..6 { tab.press("m") }
@@ -100,6 +109,16 @@ test "Dot is given the portrait that's on show, even if a slider is still held" 
   expect tab.texts(css(".poster small")) == ["Draft 7"]
   tab.fire_event("Show Dot", "click")
   expect drawn(tab, ".accusation .poster") == "3333336333"
+}
+
+test "a touch that's interrupted leaves nothing of its drag" {
+  set_time_limit(120s)
+  tab = open_sliders(start_on_screen(:finger, 390))
+  grab(tab, :finger, "Curls", 3)
+  slide_to(tab, track_at(tab, "Curls", 6))
+  expect portrait(tab) == "3363333333"
+  tab.cancel_touch()
+  expect_drafts(tab, ["3333333333"])
 }
 
 test "going back in the middle of a drag leaves nothing of it on the portrait" {

@@ -1,7 +1,9 @@
 import test_tabs { BrowserTab, css, wait }
-import ../helpers/playing { draw, ending_after, ending_for, hand_in, start_sketching }
+import ../helpers/playing {
+  draw, ending_after, ending_for, hand_in, hand_in_and_skip, open_sliders, start_sketching,
+}
 import ../helpers/pointing { middle_of, press_at }
-import ../helpers/reading { drawn, photographed, portrait }
+import ../helpers/reading { drawn, expect_drafts, photographed, portrait }
 
 with test_tabs
 
@@ -135,6 +137,17 @@ test "the next case has a new thief and a clean sketchbook" {
   wait(7s)
   expect portrait(tab) == "3333333333" and tab.is_visible("Round 1 of 6")
   expect tab.count(css(".drafts li")) == 1
+}
+
+test "the next case is at the same difficulty, and opens at the rounds" {
+  tab = open_sliders(start_sketching(number: 1234, level: "sleuth"))
+  hand_in_and_skip(tab)
+  tab.click("Next case")
+  wait(10s)
+  expect tab.texts(css(".case"))[0].ends_with("Sleuth")
+  expect tab.texts(css("[role=tab][aria-selected=true]")) == ["Pick the closest"]
+  expect tab.is_visible("Round 1 of 6")
+  expect_drafts(tab, ["3333333333"])
 }
 
 test "skipping a moment too late doesn't start the next case" {

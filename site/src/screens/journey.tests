@@ -1,6 +1,6 @@
 import test_tabs { BrowserTab, css }
 import ../helpers/playing {
-  draw, ending_after, ending_for, hand_in_and_skip, slide, start_sketching,
+  desk_after, draw, ending_after, ending_for, hand_in_and_skip, slide, start_sketching,
 }
 import ../helpers/reading { drawn, offers }
 
@@ -203,4 +203,25 @@ test "a portrait with a blank isn't called perfect, even at the top of the chart
   expect not tab.screen().lower_ascii().contains("perfect")
   expect tab.texts(css(".gridline")) == ["0 off", "10 off", "20 off"]
   expect ending_for("2001653121").texts(css(".gridline")) == ["perfect", "10 off", "20 off"]
+}
+
+test "blanks alone can get an innocent guest accused, which is no fiddling" {
+  tab = ending_for("?333?333?3")
+  expect tab.texts(css(".lineup small")) == [14, 15, 15, 14, 14, 11].map(steps => "{steps} steps")
+  expect tab.texts(css(".lineup li:has(.suspicion) strong")) == ["Nico"]
+  expect tab.texts(css("h1")) == ["Wrong guest! It was Dev."]
+  expect tab.texts(css(".journey h2")) == ["No fiddling in this portrait"]
+  expect tab.texts(css(".draft figcaption > *")) == ["Draft 4: 19 steps off", "Dot accused Nico."]
+  expect not tab.has_text(css(".legend"), "gone back on")
+}
+
+test "a blank that was gone back on takes \"perfect\" off the chart, but not off the portrait" {
+  tab = desk_after(["2001653121", "200165?121"])
+  tab.click("Go back")
+  hand_in_and_skip(tab)
+  expect tab.count(css(".plot .dot")) == 11
+  expect tab.attribute(css(".dot[aria-describedby=handed-in]"), "aria-label") == "Draft 10"
+  expect tab.is_visible("A perfect likeness, down to the last freckle!")
+  expect tab.texts(css(".gridline"))[0] == "0 off"
+  expect tab.has_text(css(".legend"), "gone back on")
 }

@@ -37,6 +37,13 @@ test "six more stays in the round, and keeping mine moves on" {
   expect portrait(tab) == "3333333333" and tab.is_visible("Round 2 of 6")
 }
 
+test "the last round asks about the whole face" {
+  tab = start_sketching()
+  for _ in 0..5 { tab.click("Mine is closer") }
+  expect tab.is_visible("Round 6 of 6")
+  expect tab.is_visible("Now the whole face. Is one of these closer?")
+}
+
 test "the last round leads to the sliders, and going back returns to it" {
   tab = start_sketching()
   for _ in 0..6 { tab.click("Pick face 1") }

@@ -1,8 +1,8 @@
 // Runs of key presses on a slider, and what carries one on or ends it.
 import test_tabs { css, wait }
-import ../helpers/playing { hand_in_and_skip, open_sliders, press_keys, start_sketching }
+import ../helpers/playing { hand_in_and_skip, open_sliders, press_keys, slide, start_sketching }
 import ../helpers/pointing { Gesture, perform }
-import ../helpers/reading { drawn, expect_drafts, portrait }
+import ../helpers/reading { drawn, expect_drafts, expect_last_draft, portrait }
 import ../rules/face { Feature }
 
 with test_tabs
@@ -41,6 +41,19 @@ test "each visit to a slider is a run of its own" {
   press_keys(tab, "Ears", ["left"])
   press_keys(tab, "Nose", ["left"])
   expect_drafts(tab, ["3333333333", "3333335333", "3333335323", "3333334323"])
+}
+
+// The key that takes the sliders away is never heard to come up on one.
+test "a slider that's moved with no key or pointer makes a draft for each step" {
+  tab = start_sketching()
+  for _ in 0..6 { tab.press("m") }
+  if each(false, true) {
+    tab.press_in("Nose", "ctrl+z")
+    tab.click("Back to draft 7")
+  }
+
+  for level in [4, 5] { slide(tab, "Nose", level) }
+  expect_last_draft(tab, "3333335333", 9)
 }
 
 test "moving to another control ends a run, even if nothing is done there" {
