@@ -10,4 +10,7 @@ limits site
   only site/src/screens/welcome may use site/src/screens/gallery.stet
   only site/src/screens/welcome, site/src/screens/ending may use site/src/play.start_case
 
+  // A change that went round sketching.stet would leave a drag neither kept nor dropped.
+  only site/src/sketching may use site/src/play.act, site/src/play.hand_in
+
 ui site/

@@ -41,7 +41,7 @@ view Page() {
     on.mount={presses.follow()}
     on.pointerdown={presses.begin(event)}
     on.pointerup={presses.end(event)}
-    on.keydown={keys.press(event)}
+    on.keydown={keys.run_shortcut(event)}
   >
     <Header/>
     <main id="screen" tabindex="-1">

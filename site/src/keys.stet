@@ -3,6 +3,7 @@ import widgets/shortcuts { Command }
 import ./play
 import ./rules/sketchbook { Move, Offer }
 import ./rules/variations { offer_count }
+import ./sketching
 
 var listener = shortcuts.Listener()
 
@@ -21,10 +22,10 @@ const go_back = Command { id: Move.go_back, label: "Go back", keys: "mod+z" }
 
 pub fn all_commands() -> List<Command<Move>> { picking_commands() + [go_back] }
 
-pub fn press(key: KeyEvent) {
+pub fn run_shortcut(key: KeyEvent) {
   // A key that's held down would otherwise race through the rounds.
   if play.stage != :sketching or key.repeat { return }
 
-  commands: List<Command<Move>> = if play.tool == :pick { all_commands() } else { [go_back] }
-  if @listener.press(key, commands) is some(move) { play.sketch(move) }
+  commands: List<Command<Move>> = if sketching.tool == :pick { all_commands() } else { [go_back] }
+  if @listener.press(key, commands) is some(move) { sketching.make(move) }
 }

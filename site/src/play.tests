@@ -3,6 +3,7 @@ import test_tabs { BrowserTab, css }
 import ./helpers/notation { with_mark }
 import ./helpers/playing { hand_in_and_skip, slide, start_sketching, switch_for }
 import ./helpers/reading { drawn, portrait }
+import ./rules/face { Feature, Level }
 import ./rules/sketchbook { Offer }
 
 with test_tabs

@@ -1,7 +1,7 @@
 // A slider jumps to any press that lands on it, and the browser never asks whether that was meant.
 // This follows the presses all over the page, to tell which are strays.
 import browser
-import ./play
+import ./sketching
 
 // The browser counts a mouse's clicks, but not taps on a slider. So a tap carries on a series if it
 // lands within this many milliseconds and pixels of where the last one lifted.
@@ -85,7 +85,7 @@ fn land(event: TouchEvent) {
 fn take_back_tap() {
   edit finger = @fingers.first_where(finger => finger.intent == :tap) else return
   finger.intent = :doubtful
-  play.drop_held()
+  sketching.drop_drag()
 }
 
 fn slide(event: TouchEvent) {

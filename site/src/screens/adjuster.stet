@@ -1,10 +1,10 @@
-// A slider for each feature.
+// A slider for each feature. What keeps its change, drops it or ends its run is in sketching.stet.
 import browser
 import ../art/dot { DotSays }
-import ../play
 import ../presses
-import ../rules/face { Feature, Level, middle_level, top_level }
+import ../rules/face { Feature, middle_level, top_level }
 import ../rules/portrait { Portrait }
+import ../sketching
 import ./blanks { Limit, Switch }
 
 pub view Adjuster(portrait: Portrait) {
@@ -29,49 +29,21 @@ view Slider(feature: Feature, portrait: Portrait) {
   // A blank's slider has no thumb to be seen, so it doesn't matter where that rests.
   live level = portrait.level(feature) else middle_level
   live is_blank = portrait.is_blank(feature)
+  live grip = sketching.grip(feature)
 
-  // The browser doesn't say what moved a slider, but it's whichever was heard from just before.
-  var is_keyed = false
+  // A stray finger mustn't hold the thumb, and Stet wouldn't move it until the finger had lifted.
+  task put_thumb_back {
+    restart on @level, @grip.refusals
 
-  // Stet wouldn't move the thumb until the finger had lifted.
-  fn put_thumb_back() {
+    if not has_stray_finger() { return }
     input = document.get_element_by_id(@id)?.as<HTMLInputElement>() else return
     input.value = "{@level}"
   }
 
-  task follow_level {
-    restart on @level
+  fn has_stray_finger() -> Bool { presses.has_stray_finger(@id) }
 
-    if presses.has_stray_finger(@id) { put_thumb_back() }
-  }
-
-  fn move_to(asked: Level) {
-    if @is_keyed {
-      play.press(feature, asked)
-    } else if presses.has_stray_finger(@id) {
-      put_thumb_back()
-    } else {
-      play.hold(feature, asked)
-    }
-  }
-
-  fn leave() {
-    @is_keyed = false
-
-    // A visit to another window blurs the slider too, but leaves it with the page's focus.
-    has_focus = Window.find("#{@id}", "id").any(((_, is_focused)) => is_focused)
-    if not has_focus { play.end_run() }
-  }
-
-  // Another finger may still be dragging another slider.
-  fn let_go() {
-    if play.held is some((held, _)) and held == feature { play.let_go() }
-  }
-
-  // A tap on the thumb holds nothing, and still ends a run.
-  fn release() {
-    let_go()
-    if not presses.has_stray_finger(@id) { play.end_run() }
+  fn has_page_focus() -> Bool {
+    Window.find("#{@id}", "id").any(((_, is_focused)) => is_focused)
   }
 
   <div class="slider slider-{feature.name}">
@@ -92,15 +64,15 @@ view Slider(feature: Feature, portrait: Portrait) {
           "{@level + 1} of {top_level + 1}, from {feature.low} to {feature.high}"
         }
       }
-      on.keydown={@is_keyed = true}
-      on.keyup={@is_keyed = false}
-      on.pointerdown={@is_keyed = false}
-      on.pointermove={@is_keyed = false}
-      on.input={move_to(value)}
-      on.change={let_go()}
-      on.pointerup={release()}
-      on.pointercancel={play.drop_held()}
-      on.blur={leave()}
+      on.keydown={@grip.note_key()}
+      on.keyup={@grip.forget_key()}
+      on.pointerdown={@grip.forget_key()}
+      on.pointermove={@grip.forget_key()}
+      on.input={@grip.move_to(value, has_stray_finger())}
+      on.change={@grip.keep_own_drag()}
+      on.pointerup={@grip.lift_pointer(has_stray_finger())}
+      on.pointercancel={sketching.drop_drag()}
+      on.blur={@grip.blur(has_page_focus())}
     />
     <small>{feature.high}</small>
   </div>

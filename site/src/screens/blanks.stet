@@ -1,7 +1,7 @@
 // The switch that leaves a feature blank, and what's said about blanks on the desk and the poster.
-import ../play
 import ../rules/face { Feature }
 import ../rules/portrait { Portrait }
+import ../sketching
 
 // A switch can appear under the pointer as a round ends, where a double click would flip it unseen.
 pub view Switch(portrait: Portrait, feature: Feature, shows_name: Bool = false) {
@@ -15,7 +15,7 @@ pub view Switch(portrait: Portrait, feature: Feature, shows_name: Bool = false) 
       disabled={@is_locked}
       aria-describedby={if @is_locked { "blank-limit" } else { none }}
       on.click={if event.click_count > 1 { event.prevent_default() }}
-      on.change={play.switch(feature)}
+      on.change={sketching.make(:switch(feature))}
     />
     <span>
       "Didn't see" <span class.sr-only={not shows_name}>" {feature.label.lower_ascii()}"</span>

@@ -3,8 +3,8 @@ import icons { Icon }
 import widgets/dialog
 import widgets/tabs
 import ../art/cartoon { Sketch }
-import ../play { Tool }
 import ../rules/sketchbook { Sketchbook }
+import ../sketching { Tool }
 import ./adjuster { Adjuster }
 import ./blanks { BlankList }
 import ./drafts { Drafts }
@@ -20,14 +20,11 @@ fn hand_in(book: Sketchbook) {
       decline: "Keep sketching",
     )
 
-  if is_sure { play.hand_in() }
+  if is_sure { sketching.hand_in() }
 }
 
 pub view Desk(book: Sketchbook) {
-  live portrait = match play.held {
-    some((feature, level)) => book.portrait().adjusted(feature, level)
-    none => book.portrait()
-  }
+  live portrait = sketching.with_drag(book.portrait())
 
   <div class="desk">
     <h1 class="sr-only">"Sketch the thief"</h1>
@@ -39,7 +36,7 @@ pub view Desk(book: Sketchbook) {
         <BlankList portrait={@portrait}/>
       </figure>
       <div class="actions">
-        <button disabled={not book.can_go_back()} on.click={play.sketch(:go_back)}>
+        <button disabled={not book.can_go_back()} on.click={sketching.make(:go_back)}>
           <Icon name={icons.undo_2}/>
           "Go back"
         </button>
@@ -54,13 +51,13 @@ pub view Desk(book: Sketchbook) {
         id="tools"
         aria-label="Tools"
         items={Tool.all}
-        selected={play.tool}
-        on.select={play.choose_tool(value)}
+        selected={sketching.tool}
+        on.select={sketching.open_tool(value)}
       >
         view label(tool) { {tool.label} }
       </tabs.Tabs>
       <tabs.Panel id="tools">
-        match play.tool {
+        match sketching.tool {
           :pick => <Picker book={book}/>
           :adjust => <Adjuster portrait={@portrait}/>
         }

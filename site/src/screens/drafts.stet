@@ -1,7 +1,7 @@
 // Every draft so far, any of which can be turned back to.
 import ../art/cartoon { Sketch }
-import ../play
 import ../rules/sketchbook { Sketchbook }
+import ../sketching
 
 // These can move under the pointer when the tools above them change, so a double click's second
 // half is ignored.
@@ -15,7 +15,7 @@ pub view Drafts(book: Sketchbook) {
             class="plain"
             aria-label="Back to draft {i + 1}"
             aria-pressed={i == book.open_at}
-            on.click={if event.click_count < 2 { play.sketch(:turn_to(i)) }}
+            on.click={if event.click_count < 2 { sketching.make(:turn_to(i)) }}
           >
             <Sketch portrait={draft.portrait}/>
             <span>{i + 1}</span>

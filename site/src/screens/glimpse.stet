@@ -1,8 +1,8 @@
 // The one look that the witness gets, as the thief ducks past the kitchen door.
 import ../art/cartoon { Partygoer }
 import ../art/kitchen { Kitchen }
-import ../play
 import ../rules/game { Sighting }
+import ../sketching
 
 // These are in milliseconds. The case's own time to look comes between the two dashes.
 const suspense = 1800.0
@@ -71,7 +71,7 @@ pub view Glimpse(sighting: Sighting) {
       last_frame = now
     }
 
-    play.act(:lose_sight)
+    sketching.begin()
   }
 
   <div class="glimpse">

@@ -2,10 +2,10 @@
 import icons { Icon }
 import ../art/cartoon { Sketch }
 import ../art/dot { DotSays }
-import ../play
 import ../rules/portrait { Portrait, plain_portrait }
 import ../rules/sketchbook { Move, Offer, Sketchbook }
 import ../rules/variations { offer_count, planned_rounds, theme_of }
+import ../sketching
 import ./blanks { Limit, Switch }
 
 fn question(round: Int, portrait: Portrait) -> Text {
@@ -24,7 +24,7 @@ fn round_title(round: Int) -> Text {
 
 // A new round appears under the pointer at once, so a double click would answer it unseen.
 fn choose(move: Move, click: PointerEvent) {
-  if click.click_count < 2 { play.sketch(move) }
+  if click.click_count < 2 { sketching.make(move) }
 }
 
 pub view Picker(book: Sketchbook) {
@@ -61,7 +61,7 @@ pub view Picker(book: Sketchbook) {
     </div>
     <div class="others">
       if book.has_offers() {
-        <button on.click={play.sketch(:deal_again)}>
+        <button on.click={sketching.make(:deal_again)}>
           <Icon name={icons.shuffle}/>
           "Show six more"
         </button>
