@@ -4,7 +4,7 @@ import widgets/dialog
 import ./art/pencil { Hatching }
 import ./keys
 import ./play
-import ./presses
+import ./pointers
 import ./rules/game
 import ./screens/challenge { BrowserCopier, Copier }
 import ./screens/desk { Desk }
@@ -36,13 +36,7 @@ view Page() {
     await router.ask_before_leaving("Leave this case? Your drafts will be thrown away.")
   }
 
-  <div
-    class="page light"
-    on.mount={presses.follow()}
-    on.pointerdown={presses.begin(event)}
-    on.pointerup={presses.end(event)}
-    on.keydown={keys.run_shortcut(event)}
-  >
+  <pointers.Watched class="page light" on.keydown={keys.run_shortcut(event)}>
     <Header/>
     <main id="screen" tabindex="-1">
       match play.screen {
@@ -54,5 +48,5 @@ view Page() {
     </main>
     <Hatching/>
     <dialog.ConfirmDialog/>
-  </div>
+  </pointers.Watched>
 }

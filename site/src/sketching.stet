@@ -12,7 +12,7 @@
 // - It ends when the focus leaves its slider for elsewhere on the page, and when a pointer lifts
 //   from any slider. `Game.act` also ends it at every move, of which a kept drag is one.
 //
-// A finger that presses.stet finds to be a *stray* makes no drag, and ends no run.
+// A finger that pointers.stet finds to be a *stray* makes no drag, and ends no run.
 import ./play
 import ./rules/face { Feature, Level }
 import ./rules/portrait { Portrait }

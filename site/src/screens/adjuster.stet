@@ -1,7 +1,7 @@
 // A slider for each feature. What keeps its change, drops it or ends its run is in sketching.stet.
 import browser
 import ../art/dot { DotSays }
-import ../presses
+import ../pointers
 import ../rules/face { Feature, middle_level, top_level }
 import ../rules/portrait { Portrait }
 import ../sketching
@@ -40,7 +40,7 @@ view Slider(feature: Feature, portrait: Portrait) {
     input.value = "{@level}"
   }
 
-  fn has_stray_finger() -> Bool { presses.has_stray_finger(@id) }
+  fn has_stray_finger() -> Bool { pointers.has_stray_finger(@id) }
 
   fn has_page_focus() -> Bool {
     Window.find("#{@id}", "id").any(((_, is_focused)) => is_focused)

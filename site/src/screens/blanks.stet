@@ -14,7 +14,7 @@ pub view Switch(portrait: Portrait, feature: Feature, shows_name: Bool = false) 
       checked={portrait.is_blank(feature)}
       disabled={@is_locked}
       aria-describedby={if @is_locked { "blank-limit" } else { none }}
-      on.click={if event.click_count > 1 { event.prevent_default() }}
+      data-first-click-only=""
       on.change={sketching.make(:switch(feature))}
     />
     <span>

@@ -15,7 +15,8 @@ pub view Drafts(book: Sketchbook) {
             class="plain"
             aria-label="Back to draft {i + 1}"
             aria-pressed={i == book.open_at}
-            on.click={if event.click_count < 2 { sketching.make(:turn_to(i)) }}
+            data-first-click-only=""
+            on.click={sketching.make(:turn_to(i))}
           >
             <Sketch portrait={draft.portrait}/>
             <span>{i + 1}</span>

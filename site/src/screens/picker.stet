@@ -3,7 +3,7 @@ import icons { Icon }
 import ../art/cartoon { Sketch }
 import ../art/dot { DotSays }
 import ../rules/portrait { Portrait, plain_portrait }
-import ../rules/sketchbook { Move, Offer, Sketchbook }
+import ../rules/sketchbook { Offer, Sketchbook }
 import ../rules/variations { offer_count, planned_rounds, theme_of }
 import ../sketching
 import ./blanks { Limit, Switch }
@@ -23,10 +23,6 @@ fn round_title(round: Int) -> Text {
 }
 
 // A new round appears under the pointer at once, so a double click would answer it unseen.
-fn choose(move: Move, click: PointerEvent) {
-  if click.click_count < 2 { sketching.make(move) }
-}
-
 pub view Picker(book: Sketchbook) {
   live offers = book.offers()
 
@@ -49,7 +45,8 @@ pub view Picker(book: Sketchbook) {
         <button
           class="offer plain"
           aria-label="Pick face {i + 1}"
-          on.click={choose(:pick(Offer(i)), event)}
+          data-first-click-only=""
+          on.click={sketching.make(:pick(Offer(i)))}
         >
           <div class="dealt" key={offer}><Sketch portrait={offer}/></div>
           <span class="digit">{i + 1}</span>
@@ -66,7 +63,7 @@ pub view Picker(book: Sketchbook) {
           "Show six more"
         </button>
       }
-      <button on.click={choose(:keep_mine, event)}>
+      <button data-first-click-only="" on.click={sketching.make(:keep_mine)}>
         <Icon name={if book.has_offers() { icons.check } else { icons.arrow_right }}/>
         if book.has_offers() { "Mine is closer" } else { "Next round" }
       </button>
