@@ -12,6 +12,9 @@ pub data Progress {
   blanking_gain: Int,
   adjustments: Int,
   best: Size,
+
+  // A blank can happen to count as the thief's level, but that doesn't make a portrait perfect.
+  is_zero_perfect: Bool,
 }
 
 // Drafts with different blanks have to be compared, so here a blank is as on the starting face.
@@ -100,7 +103,18 @@ pub fn progress_of(book: Sketchbook, truth: Face) -> Progress {
   }
 
   best = lowest(steps_off, book.open_at)
-  Progress { steps_off, picking_gain, fiddling_gain, blanking_gain, adjustments, best }
+  is_zero_perfect = not book.drafts.any(
+    draft => draft.portrait.has_blanks() and charted_steps(draft.portrait, truth) == 0
+  )
+  Progress {
+    steps_off,
+    picking_gain,
+    fiddling_gain,
+    blanking_gain,
+    adjustments,
+    best,
+    is_zero_perfect,
+  }
 }
 
 // Returns the place of the lowest number. A tie goes to `favorite`, and then to the earliest.

@@ -1,5 +1,5 @@
 import ./face { plain_face }
-import ./sketchbook { book_after }
+import ./sketchbook { Move, book_after }
 
 const thief = plain_face.adjusted(:nose, 6).adjusted(:ears, 1)
 
@@ -12,6 +12,7 @@ test "an adjustment that was gone back on is charted, but isn't counted" {
     blanking_gain: 0,
     adjustments: 2,
     best: 2,
+    is_zero_perfect: true,
   }
 }
 
@@ -43,5 +44,12 @@ test "a blank is charted as level 3, and only the switches that were kept are cr
     blanking_gain: -2,
     adjustments: 2,
     best: 1,
+    is_zero_perfect: true,
   }
+}
+
+test "0 steps off isn't called perfect if a draft with a blank is there" {
+  exact: List<Move> = [:adjust(:nose, 6), :adjust(:ears, 1)]
+  expect progress_of(book_after(exact + [:switch(:nose)]), thief).is_zero_perfect
+  expect not progress_of(book_after(exact + [:switch(:eyes), :go_back]), thief).is_zero_perfect
 }

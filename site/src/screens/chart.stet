@@ -1,9 +1,9 @@
 // A dot for each draft, which is higher the closer it came. A line joins it to the draft that it
 // was made from, so going back shows as a fork.
-import ../rules/face { plain_face }
 import ../rules/game { Game, Outcome, outcome_of }
-
-const steps_per_gridline = 10
+import ../rules/progress { Progress }
+import ../rules/sketchbook { Draft }
+import ./plot { Gridline, Place, Plot }
 
 table meaning(outcome: Outcome) -> Str {
   :caught      => "catches the thief"
@@ -11,95 +11,83 @@ table meaning(outcome: Outcome) -> Str {
   :wrong_guest => "wrong guest"
 }
 
-pub view Chart(game: Game, steps_off: List<Int>, edit shown: Size) {
-  live book = game.book
-  live gridlines = max(steps_off.max() else 0, 1).ceil_div(steps_per_gridline)
-  live floor = @gridlines * steps_per_gridline
-  live kept = @book.lineage()
-
-  // A blank can happen to match here, but that doesn't make a portrait perfect.
-  live is_top_perfect = not @book.drafts.any(draft => {
-    draft.portrait.has_blanks()
-      and draft.portrait.filled_from(plain_face) == game.party.thief_face()
-  })
-
-  // Each draft's place, in percent from the left and from the top.
-  live places = List.filled_by(
-    steps_off.size,
-    i => ((F64(i) + 0.5) / F64(steps_off.size) * 100.0, F64(steps_off[i]) / F64(@floor) * 100.0),
-  )
-
-  fn show_nearest(pointer: PointerEvent) {
-    gaps = @places.map(((left, top)) => {
-      (left / 100.0 * pointer.width - pointer.x).hypot(top / 100.0 * pointer.height - pointer.y)
-    })
-
-    @shown =
-      List.filled_by(gaps.size, i => i).min_by(i => gaps[i]) else panic("there's a first draft")
-  }
+pub view Chart(game: Game, progress: Progress, edit shown: Size) {
+  live drafts = game.book.drafts
+  live kept = game.book.lineage()
+  live plot = Plot(progress.steps_off)
 
   <div class="chart">
     <div class="plot" role="group" aria-label="Steps off, for each draft">
-      for line in 0..=@gridlines {
-        <span class="gridline" style.top="{F64(line) / F64(@gridlines) * 100.0}%">
-          <span>
-            if line == 0 and @is_top_perfect {
-              "perfect"
-            } else {
-              "{line * steps_per_gridline} off"
-            }
-          </span>
-        </span>
-      }
-      <svg aria-hidden={true}>
-        for i in 1..@book.drafts.size {
-          (from, to) = (@places[@book.drafts[i].parent], @places[i])
-          <line
-            class.adjusted={@book.drafts[i].origin is :adjusted(_)}
-            class.switched={@book.drafts[i].origin is :switched(_)}
-            class.abandoned={not @kept.has(i)}
-            x1="{from.0}%"
-            y1="{from.1}%"
-            x2="{to.0}%"
-            y2="{to.1}%"
-          />
-        }
-      </svg>
-
-      // Dots overlap, so the one that hears a pointer needn't be the one that it's pointing at. A
-      // dot's own click is just for the keyboard.
-      <div
-        class="dots"
-        on.pointerover={show_nearest(event)}
-        on.pointermove={show_nearest(event)}
-        on.pointerup={show_nearest(event)}
-      >
-        for i, draft in @book.drafts key i {
-          <button
-            class="plain dot dot-{outcome_of(draft.portrait, game.party).name}"
-            style.left="{@places[i].0}%"
-            style.top="{@places[i].1}%"
-            aria-label="Draft {i + 1}"
-            aria-describedby={if i == @book.open_at { "handed-in" } else { none }}
-            aria-pressed={i == @shown}
-            on.click={if event.click_count == 0 { @shown = i }}
-          ></button>
-        }
-        <Flag place={@places[@book.open_at]}/>
-      </div>
+      <Gridlines lines={@plot.gridlines} is_zero_perfect={progress.is_zero_perfect}/>
+      <Joins drafts={@drafts} kept={@kept} places={@plot.places}/>
+      <Dots game={game} plot={@plot} shown={edit @shown}/>
     </div>
-    <Numbers count={@book.drafts.size}/>
+    <Numbers count={@drafts.size}/>
     <Legend
-      has_switches={@book.drafts.any(draft => draft.origin is :switched(_))}
-      has_forks={@kept.size < @book.drafts.size}
+      has_switches={@drafts.any(draft => draft.origin is :switched(_))}
+      has_forks={@kept.size < @drafts.size}
     />
   </div>
 }
 
+view Gridlines(lines: [Gridline], is_zero_perfect: Bool) {
+  for line in lines key line.steps {
+    <span class="gridline" style.top="{line.top}%">
+      <span>
+        if line.steps == 0 and is_zero_perfect { "perfect" } else { "{line.steps} off" }
+      </span>
+    </span>
+  }
+}
+
+// `kept` has the drafts that led to the one that was handed in.
+view Joins(drafts: [Draft], kept: [Size], places: [Place]) {
+  <svg aria-hidden={true}>
+    for i in 1..drafts.size {
+      (from, to) = (places[drafts[i].parent], places[i])
+      <line
+        class.adjusted={drafts[i].origin is :adjusted(_)}
+        class.switched={drafts[i].origin is :switched(_)}
+        class.abandoned={not kept.has(i)}
+        x1="{from.left}%"
+        y1="{from.top}%"
+        x2="{to.left}%"
+        y2="{to.top}%"
+      />
+    }
+  </svg>
+}
+
+// Dots overlap, so the one that hears a pointer needn't be the one that it's pointing at. A dot's
+// own click is just for the keyboard.
+view Dots(game: Game, plot: Plot, edit shown: Size) {
+  <div
+    class="dots"
+    on.pointerover={@shown = plot.nearest_to(event)}
+    on.pointermove={@shown = plot.nearest_to(event)}
+    on.pointerup={@shown = plot.nearest_to(event)}
+  >
+    for i, draft in game.book.drafts key i {
+      <button
+        class="plain dot dot-{outcome_of(draft.portrait, game.party).name}"
+        style.left="{plot.places[i].left}%"
+        style.top="{plot.places[i].top}%"
+        aria-label="Draft {i + 1}"
+        aria-describedby={if i == game.book.open_at { "handed-in" } else { none }}
+        aria-pressed={i == @shown}
+        on.click={if event.click_count == 0 { @shown = i }}
+      ></button>
+    }
+    <Flag place={plot.places[game.book.open_at]}/>
+  </div>
+}
+
 // The label is above the plot, where no dot can be, and an arrow leads down from it.
-view Flag(place: (F64, F64)) {
-  <span id="handed-in" class="flag" aria-hidden={true} style.--left="{place.0}%">"handed in"</span>
-  <span class="arrow" style.left="{place.0}%" style.--top="{place.1}%"></span>
+view Flag(place: Place) {
+  <span id="handed-in" class="flag" aria-hidden={true} style.--left="{place.left}%">
+    "handed in"
+  </span>
+  <span class="arrow" style.left="{place.left}%" style.--top="{place.top}%"></span>
 }
 
 // The style sheet hides those that there's no room for. A screen reader has the dots' own labels.

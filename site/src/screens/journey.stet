@@ -14,7 +14,7 @@ pub view Journey(game: Game) {
     <h2>{title(@progress)}</h2>
     <p>"{gains(@progress)}{blanking(@progress)} {hindsight(@progress, game.book.open_at)}"</p>
     <div class="beside">
-      <Chart game={game} steps_off={@progress.steps_off} shown={edit @shown}/>
+      <Chart game={game} progress={@progress} shown={edit @shown}/>
       <figure class="draft">
         <Sketch portrait={game.book.drafts[@shown].portrait}/>
         <figcaption aria-live="polite">
