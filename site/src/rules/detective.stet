@@ -20,10 +20,11 @@ pub fn examine(portrait: Portrait, lineup: [Face]) -> Finding {
   claim result.nearest != result.runner_up
   claim result.lead >= 0
   claim result.lead
-    == portrait.steps_to(lineup[result.runner_up]) - portrait.steps_to(lineup[result.nearest])
+    == portrait.drawn_steps_to(lineup[result.runner_up])
+      - portrait.drawn_steps_to(lineup[result.nearest])
   claim every other in 0..lineup.size {
     other == result.nearest
-      or portrait.steps_to(lineup[other]) >= portrait.steps_to(lineup[result.runner_up])
+      or portrait.drawn_steps_to(lineup[other]) >= portrait.drawn_steps_to(lineup[result.runner_up])
   }
 
   // She accuses a guest exactly when nobody else comes near to matching as well.
@@ -31,7 +32,7 @@ pub fn examine(portrait: Portrait, lineup: [Face]) -> Finding {
     (result.accused() == some(guest)) == stands_out(guest, portrait, lineup)
   }
 
-  steps = lineup.map(face => portrait.steps_to(face))
+  steps = lineup.map(face => portrait.drawn_steps_to(face))
   (nearest, runner_up) = two_lowest(steps)
   Finding { nearest, runner_up, lead: steps[runner_up] - steps[nearest] }
 }
@@ -41,7 +42,8 @@ pub spec fn stands_out(guest: Int, portrait: Portrait, lineup: [Face]) -> Bool {
   require 0 <= guest < lineup.size
 
   every other in 0..lineup.size {
-    other == guest or portrait.steps_to(lineup[other]) - portrait.steps_to(lineup[guest]) >= 3
+    other == guest
+      or portrait.drawn_steps_to(lineup[other]) - portrait.drawn_steps_to(lineup[guest]) >= 3
   }
 }
 
@@ -81,7 +83,8 @@ pub fn clues(portrait: Portrait, guest: Face, rival: Face) -> List<Clue> {
   claim every feature: Feature { result.count(clue => clue.feature == feature) == 1 }
 
   // The clues account for the whole of the guest's lead.
-  claim result.sum(clue => clue.weight) == portrait.steps_to(rival) - portrait.steps_to(guest)
+  claim result.sum(clue => clue.weight)
+    == portrait.drawn_steps_to(rival) - portrait.drawn_steps_to(guest)
   claim every clue in result {
     clue.weight == portrait.steps_in(clue.feature, rival) - portrait.steps_in(clue.feature, guest)
   }
@@ -114,7 +117,7 @@ pub proof fn blanks_count_for_nobody(portrait: Portrait, lineup: [Face], others:
   }
 
   claim every guest in 0..lineup.size {
-    portrait.steps_to(lineup[guest]) == portrait.steps_to(others[guest])
+    portrait.drawn_steps_to(lineup[guest]) == portrait.drawn_steps_to(others[guest])
   }
 
   claim examine(portrait, lineup).accused() == examine(portrait, others).accused()

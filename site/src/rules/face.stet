@@ -48,7 +48,8 @@ pub fn steps_in(feature: Feature, a: Face, b: Face) -> Int {
   (a.level(feature) - b.level(feature)).abs()
 }
 
-// This is the game's one measure of likeness, and every feature counts the same in it.
+// The steps between two whole faces, in which every feature counts the same. A portrait may have
+// blanks, which Dot leaves out in `drawn_steps_to`, and the chart fills for `charted_steps_to`.
 pub fn steps_between(a: Face, b: Face) -> Int {
   claim result == range_list(0, 10).sum(i => (a.levels[i] - b.levels[i]).abs())
   claim result >= 0

@@ -139,19 +139,20 @@ pub fn Game.finding(self) -> Finding {
   detective.examine(@book.portrait(), @party.faces)
 }
 
-pub fn Game.steps_to(self, guest: Size) -> Int {
+pub fn Game.drawn_steps_to(self, guest: Size) -> Int {
   require guest < @party.faces.size
-  claim result == @book.drafts[@book.open_at].portrait.steps_to(@party.faces[guest])
+  claim result == @book.drafts[@book.open_at].portrait.drawn_steps_to(@party.faces[guest])
 
-  @book.portrait().steps_to(@party.faces[guest])
+  @book.portrait().drawn_steps_to(@party.faces[guest])
 }
 
 // Whether a guest is the nearest match, or in a near tie with it.
 pub fn Game.is_in_the_running(self, guest: Size) -> Bool {
   require guest < @party.faces.size
-  claim result == every other in 0..@party.faces.size { @steps_to(guest) - @steps_to(other) <= 2 }
+  claim result
+    == every other in 0..@party.faces.size { @drawn_steps_to(guest) - @drawn_steps_to(other) <= 2 }
 
-  @steps_to(guest) - @steps_to(@finding().nearest) <= detective.near_tie
+  @drawn_steps_to(guest) - @drawn_steps_to(@finding().nearest) <= detective.near_tie
 }
 
 // Everyone who's in the running, nearest first, with equals in the order of the lineup.
@@ -159,7 +160,7 @@ pub fn Game.front_runners(self) -> List<Size> {
   claim every guest in result { guest < @party.faces.size }
   claim every guest in 0..@party.faces.size { result.has(guest) == @is_in_the_running(guest) }
   claim every i in 1..result.size {
-    (@steps_to(result[i - 1]), result[i - 1]) < (@steps_to(result[i]), result[i])
+    (@drawn_steps_to(result[i - 1]), result[i - 1]) < (@drawn_steps_to(result[i]), result[i])
   }
 
   var guests = List<Size>()
@@ -172,7 +173,7 @@ pub fn Game.front_runners(self) -> List<Size> {
     if @is_in_the_running(guest) { guests.push(guest) }
   }
 
-  guests.sorted_by(guest => @steps_to(guest))
+  guests.sorted_by(guest => @drawn_steps_to(guest))
 }
 
 pub type Outcome = caught | wrong_guest | too_close
@@ -186,7 +187,8 @@ pub fn outcome_of(portrait: Portrait, party: Party) -> Outcome {
   // Nobody is told that they caught the thief if their portrait is as much like another guest.
   claim if result == :caught {
     every guest, face in party.faces {
-      guest == party.thief or portrait.steps_to(face) > portrait.steps_to(party.faces[party.thief])
+      guest == party.thief
+        or portrait.drawn_steps_to(face) > portrait.drawn_steps_to(party.faces[party.thief])
     }
   }
 
@@ -213,7 +215,7 @@ pub fn Game.rival(self) -> Size {
     result == @party.thief
   } else {
     every other in 0..@party.faces.size {
-      other == finding.nearest or @steps_to(result) <= @steps_to(other)
+      other == finding.nearest or @drawn_steps_to(result) <= @drawn_steps_to(other)
     }
   }
 
@@ -222,7 +224,8 @@ pub fn Game.rival(self) -> Size {
 
 pub fn Game.clues(self) -> List<Clue> {
   claim every feature: Feature { result.count(clue => clue.feature == feature) == 1 }
-  claim result.sum(clue => clue.weight) == @steps_to(@rival()) - @steps_to(@finding().nearest)
+  claim result.sum(clue => clue.weight)
+    == @drawn_steps_to(@rival()) - @drawn_steps_to(@finding().nearest)
 
   // No feature is blamed for another's steps, and the clues are in order of weight, but for blanks.
   spec portrait = @book.drafts[@book.open_at].portrait

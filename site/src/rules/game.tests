@@ -58,7 +58,7 @@ fn solves_by_picking(party: Party, seed: u32) -> Bool {
   var game = Game(party, seed)
   game.act(:lose_sight)
   while not game.book.has_done_rounds() {
-    steps = game.book.offers().map(offer => offer.steps_to(party.thief_face()))
+    steps = game.book.offers().map(offer => offer.drawn_steps_to(party.thief_face()))
     closest = steps.find(steps.min() else panic("there are offers")) else panic("it's in the list")
     game.act(:sketch(:pick(Offer(closest))))
   }

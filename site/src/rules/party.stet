@@ -148,7 +148,7 @@ pub proof fn a_good_likeness_is_rewarded(party: Party, portrait: Face) {
 // However much is left blank, a witness who's within two steps on the rest harms no innocent guest.
 pub proof fn a_true_part_accuses_nobody_else(party: Party, portrait: Portrait) {
   spec accused = detective.examine(portrait, party.faces).accused()
-  claim if portrait.steps_to(party.thief_face()) <= 2 {
+  claim if portrait.drawn_steps_to(party.thief_face()) <= 2 {
     accused is none or accused == some(party.thief)
   }
 }

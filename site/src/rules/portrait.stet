@@ -87,8 +87,8 @@ pub fn Portrait.steps_in(self, feature: Feature, face: Face) -> Int {
   (level - face.level(feature)).abs()
 }
 
-// Only the features that are drawn count.
-pub fn Portrait.steps_to(self, face: Face) -> Int {
+// This is Dot's count, in which a blank adds nothing.
+pub fn Portrait.drawn_steps_to(self, face: Face) -> Int {
   claim result == range_list(0, 10).sum(i => {
     if @levels[i] is some(level) { (level - face.levels[i]).abs() } else { 0 }
   })

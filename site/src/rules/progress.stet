@@ -6,7 +6,7 @@ import ./sketchbook { Origin, Sketchbook }
 // A gain is a number of steps toward the thief, so a negative one is a loss. Only the changes that
 // led to the open draft count, and not those that the witness went back on.
 pub data Progress {
-  steps_off: List<Int>,
+  charted_steps: List<Int>,
   picking_gain: Int,
   fiddling_gain: Int,
   blanking_gain: Int,
@@ -17,8 +17,9 @@ pub data Progress {
   is_zero_perfect: Bool,
 }
 
-// Drafts with different blanks have to be compared, so here a blank is as on the starting face.
-fn charted_steps(portrait: Portrait, truth: Face) -> Int {
+// This is the chart's count. It has to compare drafts with different blanks, so a blank is as on
+// the starting face.
+fn charted_steps_to(portrait: Portrait, truth: Face) -> Int {
   claim result == range_list(0, 10).sum(i => ((portrait.levels[i] else 3) - truth.levels[i]).abs())
 
   steps_between(portrait.filled_from(plain_face), truth)
@@ -41,8 +42,8 @@ spec fn gained_by(way: Way, book: Sketchbook, truth: Face, at: Size) -> Int {
 
   if at == 0 { return 0 }
   draft = book.drafts[at]
-  gain =
-    charted_steps(book.drafts[draft.parent].portrait, truth) - charted_steps(draft.portrait, truth)
+  gain = charted_steps_to(book.drafts[draft.parent].portrait, truth)
+    - charted_steps_to(draft.portrait, truth)
   gained_by(way, book, truth, draft.parent) + if way_of(draft.origin) == way { gain } else { 0 }
 }
 
@@ -56,11 +57,11 @@ spec fn adjustments_behind(book: Sketchbook, at: Size) -> Int {
 }
 
 pub fn progress_of(book: Sketchbook, truth: Face) -> Progress {
-  claim result.steps_off == book.drafts.map(draft => charted_steps(draft.portrait, truth))
+  claim result.charted_steps == book.drafts.map(draft => charted_steps_to(draft.portrait, truth))
 
   // Between them, picking, fiddling and blanks account for the whole journey.
   claim result.picking_gain + result.fiddling_gain + result.blanking_gain
-    == result.steps_off[0] - result.steps_off[book.open_at]
+    == result.charted_steps[0] - result.charted_steps[book.open_at]
   claim if result.adjustments == 0 { result.fiddling_gain == 0 }
 
   // Fiddling is credited with the adjustments that led to the open draft, and with nothing else.
@@ -72,16 +73,16 @@ pub fn progress_of(book: Sketchbook, truth: Face) -> Progress {
 
   // No draft beats the best, and the open draft is the best unless another really is better.
   claim result.best < book.drafts.size
-  claim every steps in result.steps_off { result.steps_off[result.best] <= steps }
+  claim every steps in result.charted_steps { result.charted_steps[result.best] <= steps }
   claim result.best == book.open_at
-    or result.steps_off[result.best] < result.steps_off[book.open_at]
+    or result.charted_steps[result.best] < result.charted_steps[book.open_at]
 
-  steps_off = book.drafts.map(draft => charted_steps(draft.portrait, truth))
+  charted_steps = book.drafts.map(draft => charted_steps_to(draft.portrait, truth))
   var picking_gain = 0, fiddling_gain = 0, blanking_gain = 0, adjustments = 0
   var at = book.open_at
   while at != 0 {
     invariant picking_gain + fiddling_gain + blanking_gain
-      == steps_off[at] - steps_off[book.open_at]
+      == charted_steps[at] - charted_steps[book.open_at]
     invariant fiddling_gain + gained_by(:fiddling, book, truth, at)
       == gained_by(:fiddling, book, truth, book.open_at)
     invariant blanking_gain + gained_by(:blanking, book, truth, at)
@@ -89,7 +90,7 @@ pub fn progress_of(book: Sketchbook, truth: Face) -> Progress {
     invariant adjustments + adjustments_behind(book, at) == adjustments_behind(book, book.open_at)
 
     draft = book.drafts[at]
-    gain = steps_off[draft.parent] - steps_off[at]
+    gain = charted_steps[draft.parent] - charted_steps[at]
     if draft.origin is :adjusted(_) {
       fiddling_gain += gain
       adjustments += 1
@@ -102,12 +103,12 @@ pub fn progress_of(book: Sketchbook, truth: Face) -> Progress {
     at = draft.parent
   }
 
-  best = lowest(steps_off, book.open_at)
+  best = lowest(charted_steps, book.open_at)
   is_zero_perfect = not book.drafts.any(
-    draft => draft.portrait.has_blanks() and charted_steps(draft.portrait, truth) == 0
+    draft => draft.portrait.has_blanks() and charted_steps_to(draft.portrait, truth) == 0
   )
   Progress {
-    steps_off,
+    charted_steps,
     picking_gain,
     fiddling_gain,
     blanking_gain,

@@ -6,7 +6,7 @@ const thief = plain_face.adjusted(:nose, 6).adjusted(:ears, 1)
 test "an adjustment that was gone back on is charted, but isn't counted" {
   book = book_after([:adjust(:nose, 6), :adjust(:ears, 1), :go_back, :adjust(:eyes, 2)])
   expect progress_of(book, thief) == Progress {
-    steps_off: [5, 2, 0, 3],
+    charted_steps: [5, 2, 0, 3],
     picking_gain: 0,
     fiddling_gain: 2,
     blanking_gain: 0,
@@ -28,7 +28,7 @@ test "picks and adjustments are each credited with their own steps" {
 
 test "a draft that only equals the one handed in isn't called better" {
   book = book_after([:adjust(:nose, 5), :adjust(:nose, 4), :adjust(:ears, 2)])
-  expect progress_of(book, thief).steps_off == [5, 3, 4, 3]
+  expect progress_of(book, thief).charted_steps == [5, 3, 4, 3]
   expect progress_of(book, thief).best == 3
 }
 
@@ -38,7 +38,7 @@ test "a blank is charted as level 3, and only the switches that were kept are cr
   ])
 
   expect progress_of(book, thief) == Progress {
-    steps_off: [5, 2, 3, 2, 5, 2],
+    charted_steps: [5, 2, 3, 2, 5, 2],
     picking_gain: 0,
     fiddling_gain: 2,
     blanking_gain: -2,

@@ -14,7 +14,7 @@ table meaning(outcome: Outcome) -> Str {
 pub view Chart(game: Game, progress: Progress, edit shown: Size) {
   live drafts = game.book.drafts
   live kept = game.book.lineage()
-  live plot = Plot(progress.steps_off)
+  live plot = Plot(progress.charted_steps)
 
   <div class="chart">
     <div class="plot" role="group" aria-label="Steps off, for each draft">

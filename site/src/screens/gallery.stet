@@ -28,7 +28,7 @@ view Card(entry: Entry) {
   live is_caught = outcome_of(@portrait, @party) == :caught
   live fate = if @is_caught { "was caught" } else { "got away" }
   live blanks = @portrait.blanks().size
-  live steps = @portrait.steps_to(@party.thief_face())
+  live steps = @portrait.drawn_steps_to(@party.thief_face())
 
   <li class="panel" class.caught={@is_caught}>
     <div class="faces">

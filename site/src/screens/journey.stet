@@ -18,7 +18,7 @@ pub view Journey(game: Game) {
       <figure class="draft">
         <Sketch portrait={game.book.drafts[@shown].portrait}/>
         <figcaption aria-live="polite">
-          <strong>"Draft {@shown + 1}: {steps(@progress.steps_off[@shown])} off"</strong>
+          <strong>"Draft {@shown + 1}: {steps(@progress.charted_steps[@shown])} off"</strong>
           <span>{what_if(game, @shown)}</span>
         </figcaption>
       </figure>
@@ -62,7 +62,7 @@ fn effect(gain: Int) -> Text {
 fn hindsight(progress: Progress, handed_in: Size) -> Text {
   if progress.best == handed_in { return "No draft was closer than the one you handed in." }
 
-  lost = progress.steps_off[handed_in] - progress.steps_off[progress.best]
+  lost = progress.charted_steps[handed_in] - progress.charted_steps[progress.best]
   "Draft {progress.best + 1} was your best likeness, {steps(lost)} closer than the one you handed in."
 }
 

@@ -29,7 +29,7 @@ pub view Likeness(portrait: Portrait, party: Party) {
 }
 
 fn summary(portrait: Portrait, truth: Face) -> Text {
-  steps = portrait.steps_to(truth)
+  steps = portrait.drawn_steps_to(truth)
   drawn = portrait.drawn()
   exact = drawn.count(feature => portrait.steps_in(feature, truth) == 0)
   off = "You were {steps.with_noun("step", "steps")} off"

@@ -12,7 +12,7 @@ pub view Lineup(game: Game, scene: Scene) {
 }
 
 view Suspect(game: Game, guest: Size, scene: Scene) {
-  live steps = game.steps_to(guest)
+  live steps = game.drawn_steps_to(guest)
   live is_measured = if scene is :comparing(reached) { guest <= reached } else { true }
   live is_exposed = scene == :truth and guest == game.party.thief
   live label = if scene is :comparing(_) { none } else { suspicion(game, guest) }
