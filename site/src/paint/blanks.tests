@@ -4,14 +4,10 @@ import ../helpers/notation { portrait_of, with_mark }
 import ../helpers/playing { desk_after }
 import ../rules/face { Feature }
 import ./camera { Camera, Picture, Screenshots }
-import ./easel { least_percent }
 import ./sheets { portraits }
+import ./steps { at_each_level, faint_steps, scales_on_sheet }
 
 with test_tabs, Screenshots = process("screenshots.mjs")
-
-fn scale_in(text: Str, feature: Feature) -> List<Text> {
-  List.filled_by(7, level => with_mark(text, feature, "{level}"))
-}
 
 // The pencil is a cool gray, and every ink and crayon is warm or purple.
 fn pencil_in(picture: Picture) -> Int {
@@ -22,31 +18,14 @@ fn pencil_in(picture: Picture) -> Int {
 test "a blank is painted in pencil, and unlike every level" {
   set_time_limit(180s)
   base = each("3333333333", "6666666666", "0000000000")
-  texts = Feature.all.flat_map(feature => [with_mark(base, feature, "?")] + scale_in(base, feature))
+  texts =
+    Feature.all.flat_map(feature => [with_mark(base, feature, "?")] + at_each_level(base, feature))
   for at, row in portraits(texts.map(portrait_of), 5, 224).chunks(8) {
     (blank, levels) = (row[0], row[1..])
     is_pencil = pencil_in(blank) >= 50 and levels.all(level => pencil_in(level) == 0)
     is_unlike = levels.all(level => level.percent_changed(blank) >= 0.5)
     expect (texts[8 * at], is_pencil, is_unlike) == (texts[8 * at], true, true)
   }
-}
-
-// Returns the portraits that look too like the one a step below them on a feature's scale.
-fn faint_steps(
-  bases: [Text],
-  feature: Feature,
-  percent: F64,
-  pixel_ratio: Int,
-  size: Int,
-) -> List<Text> {
-  texts = bases.flat_map(base => scale_in(base, feature))
-  pictures = portraits(texts.map(portrait_of), pixel_ratio, size)
-  var faint = List<Text>()
-  for i, text in texts {
-    if i % 7 > 0 and pictures[i].percent_changed(pictures[i - 1]) < percent { faint.push(text) }
-  }
-
-  faint
 }
 
 test "no blank hides a step of another feature" {
@@ -56,19 +35,16 @@ test "no blank hides a step of another feature" {
   bases = others.map(other => with_mark("3333333333", other, "?"))
     + ["???????333", "333???????", "?3?3?3????"]
 
-  // Hair of no length is just a cap, which has about half of the plain face's color to change.
-  percent = if feature == :hair_color { 5.0 } else { least_percent(feature) }
-  expect faint_steps(bases, feature, percent, 3, 224) == []
+  expect faint_steps(scales_on_sheet(bases, feature, 3, 224), :beside_blanks) == []
 }
 
-// This is the measure that colored hair is held to in hair.tests.
 test "every step of length is plain in a small sketch of hair with no color or no curls" {
   set_time_limit(180s)
   color_and_curls = each("??", "?0", "?3", "?6", "0?", "6?")
   bases = ["0", "3", "6", "?"].flat_map(
     head => ["0", "6", "?"].map(ears => "0{color_and_curls}{head}3333{ears}3")
   )
-  expect faint_steps(bases, :hair_length, 3.0, 1, 75) == []
+  expect faint_steps(scales_on_sheet(bases, :hair_length, 1, 75), :small_sketch) == []
 }
 
 fn on_easel(stages: [Str]) -> Picture {

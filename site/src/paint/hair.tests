@@ -1,35 +1,24 @@
 // A step of hair length has to be plain to see, and has to look like a step of length.
 import test_tabs { css, wait }
 import ../helpers/notation { digits, face_of }
-import ../helpers/playing { draw, slide, start_case, start_sketching }
+import ../helpers/playing { start_case, start_sketching }
 import ../helpers/reading { drawn }
 import ../rules/casebook { Entry }
-import ../rules/face { Face, Feature, Level, plain_face }
+import ../rules/face { Face, Feature, Level }
 import ../rules/party { CaseNumber, Party }
 import ./camera { Camera, Picture, Screenshots, hair_colors }
-import ./sheets { open_sheet, scale_of, sketches, thieves }
+import ./sheets { open_sheet, thieves }
+import ./steps { Scale, faint_steps, scale_on_easel, scales_on_sheet }
 
 with test_tabs, Screenshots = process("screenshots.mjs")
 
-// A step can be seen if it changes 2% of a sharp picture. In a small one the edges blur, and the
-// same step changes nearly 3%.
-const plain_percent = 3.0
-
 test "the three shortest lengths look different on straight hair with large ears" {
   set_time_limit(120s)
-  tab = start_sketching()
-  draw(tab, each("0403333363", "0610333363", "0106333363"))
+  base = each("0403333363", "0610333363", "0106333363")
 
   // On this phone the portrait is about as small as an offer.
-  camera = Camera(tab, 320, 568)
-  pictures = List.filled_by(3, length => {
-    slide(tab, "Hair length", length)
-    camera.picture(".easel .face")
-  })
-
-  for length in 1..=2 {
-    expect pictures[length].percent_changed(pictures[length - 1]) >= plain_percent
-  }
+  camera = Camera(start_sketching(), 320, 568)
+  expect faint_steps([scale_on_easel(camera, base, :hair_length, count: 3)], :small_sketch) == []
 }
 
 // How far down the picture the hair is seen to come, in percent. One stray curl doesn't count.
@@ -43,36 +32,34 @@ fn reach(picture: Picture, hair: Int) -> Int {
   panic("there's hardly any hair")
 }
 
+// Returns the portraits whose hair isn't seen to come further down than it does a step below.
+fn no_longer(scales: [Scale], hair: Int) -> List<Text> {
+  var found = List<Text>()
+  for scale in scales {
+    reaches = scale.pictures.map(picture => reach(picture, hair))
+    for length in 1..=6 {
+      if reaches[length] < reaches[length - 1] + 3 { found.push(scale.face_at(length)) }
+    }
+  }
+
+  found
+}
+
 // Only the curls, the head and the ears shape the hair or cover it. The fairest hair is the most
 // like paper, and the darkest is the most like its own outline.
 test "every step of length is plain in a small sketch, and brings the hair further down" {
   set_time_limit(180s)
   shade = each(0, 2, 6)
-  var faint = List<Text>(), no_longer = List<Text>()
   for curls in 0..=6 {
-    var faces = List<Face>()
-    for head in 0..=6 {
-      for ears in [0, 3, 6] {
-        faces.extend(scale_of(face_of("0{shade}{curls}{head}3333{ears}3"), :hair_length))
-      }
-    }
+    bases = [0, 1, 2, 3, 4, 5, 6].flat_map(
+      head => [0, 3, 6].map(ears => "0{shade}{curls}{head}3333{ears}3")
+    )
+    scales = scales_on_sheet(bases, :hair_length, 1, 75)
+    expect faint_steps(scales, :small_sketch) == []
 
-    pictures = sketches(faces, pixel_ratio: 1, size: 75)
-    for i, face in faces {
-      if face.level(:hair_length) == 0 { continue }
-      (shorter, longer) = (pictures[i - 1], pictures[i])
-      if longer.percent_changed(shorter) < plain_percent { faint.push(digits(face)) }
-
-      // Orange is the shade that can't be taken for a blurred line.
-      orange = hair_colors[2]
-      if shade == 2 and reach(longer, orange) < reach(shorter, orange) + 3 {
-        no_longer.push(digits(face))
-      }
-    }
+    // Orange is the shade that can't be taken for a blurred line.
+    if shade == 2 { expect no_longer(scales, hair_colors[2]) == [] }
   }
-
-  expect faint == []
-  expect no_longer == []
 }
 
 // How much more of the picture has its hair as in `own` than as in `other`, in percent.
@@ -87,8 +74,8 @@ fn lead(shown: Picture, own: Picture, other: Picture, hair: Int) -> F64 {
   100.0 * F64(votes) / F64(shown.colors.size)
 }
 
-// This counts only the hair's own color, and not its outline, so a plain step comes to less.
-const plain_margin = 1.25
+// This counts only the hair's own color, and not its outline, so a step comes to less.
+const least_margin = 1.25
 
 // By how much a guest's hair is more like its own length than any other on the slider.
 fn margin(guest: Picture, face: Face, lengths: [Picture]) -> F64 {
@@ -111,13 +98,8 @@ test "at the door, short hair can be matched to its own length on the slider" {
   thief = camera.picture(".kitchen")
 
   wait(7s)
-  draw(tab, levels)
-  lengths = List.filled_by(7, length => {
-    slide(tab, "Hair length", length)
-    camera.picture(".easel .face")
-  })
-
-  expect margin(thief, face_of(levels), lengths) >= plain_margin
+  lengths = scale_on_easel(camera, levels, :hair_length).pictures
+  expect margin(thief, face_of(levels), lengths) >= least_margin
 }
 
 // For each length, these are the first thieves with each extreme of curls, head and ears.
@@ -141,10 +123,9 @@ test "a hat and frosting leave every length of hair plain to see" {
   var unclear = List<Text>()
   for some_cases in numbers.chunks(14) {
     faces = some_cases.map(number => Party(number, :rookie).thief_face())
-    lengths =
-      sketches(faces.flat_map(face => scale_of(face, :hair_length)), pixel_ratio: 3, size: 112)
+    lengths = scales_on_sheet(faces.map(digits), :hair_length, 3, 112)
     for i, thief in thieves(some_cases, 3, 112) {
-      if margin(thief, faces[i], lengths[7 * i..7 * i + 7]) < plain_margin {
+      if margin(thief, faces[i], lengths[i].pictures) < least_margin {
         unclear.push(digits(faces[i]))
       }
     }
@@ -157,31 +138,10 @@ test "a hat and frosting leave every length of hair plain to see" {
 test "no cut of hair hides a step of another feature" {
   set_time_limit(180s)
   feature = each(Feature.hair_color, Feature.curls, Feature.eyes, Feature.eyebrows, Feature.ears)
-  var hidden = List<Text>()
   for length in 0..=6 {
-    var faces = List<Face>()
-    for (curls, head) in [(0, 0), (3, 0), (6, 0), (4, 6)] {
-      faces.extend(scale_of(face_of("{length}6{curls}{head}666666"), feature))
-    }
-
-    pictures = sketches(faces, pixel_ratio: 2, size: 112)
-    for i, face in faces {
-      if face.level(feature) == 0 { continue }
-      if pictures[i].percent_changed(pictures[i - 1]) < least_percent(feature) {
-        hidden.push(digits(face))
-      }
-    }
+    bases = ["00", "30", "60", "46"].map(curls_and_head => "{length}6{curls_and_head}666666")
+    expect faint_steps(scales_on_sheet(bases, feature, 2, 112), :awkward_hair) == []
   }
-
-  expect hidden == []
-}
-
-// The darkest hair hides the outline of whatever it touches, and cropped hair is a small patch.
-table least_percent(feature: Feature) -> F64 {
-  :hair_color     => 2.0
-  :curls or :eyes => 1.2
-  :ears           => 0.4
-  else            => 0.3
 }
 
 test "the biggest hair and the hat on it fit their frames" {

@@ -2,7 +2,7 @@
 import json
 import test_tabs { css, open_tab }
 import ../rules/casebook { Casebook, Entry }
-import ../rules/face { Face, Feature, Level, plain_face }
+import ../rules/face { Face, plain_face }
 import ../rules/party { CaseNumber }
 import ../rules/portrait { Portrait }
 import ./camera { Camera, Picture }
@@ -24,9 +24,9 @@ fn shoot_sheet(entries: List<Entry>, side: Str, pixel_ratio: Int, size: Int) -> 
   pictures
 }
 
-// The default is fine enough to show a single freckle.
-pub fn sketches(faces: [Face], pixel_ratio: Int = 5, size: Int = 224) -> List<Picture> {
-  portraits(faces.map(face => Portrait(face)), pixel_ratio, size)
+// These are fine enough to show a single freckle.
+pub fn sketches(faces: [Face]) -> List<Picture> {
+  portraits(faces.map(face => Portrait(face)), 5, 224)
 }
 
 pub fn portraits(drawn: [Portrait], pixel_ratio: Int, size: Int) -> List<Picture> {
@@ -37,9 +37,4 @@ pub fn portraits(drawn: [Portrait], pixel_ratio: Int, size: Int) -> List<Picture
 pub fn thieves(numbers: [CaseNumber], pixel_ratio: Int, size: Int) -> List<Picture> {
   entries = numbers.map(number => Entry { number, difficulty: :rookie, face: plain_face })
   shoot_sheet(entries, ":last-child", pixel_ratio, size)
-}
-
-// A face at each level of one feature.
-pub fn scale_of(face: Face, feature: Feature) -> List<Face> {
-  List.filled_by(7, level => face.adjusted(feature, Level(level)))
 }
