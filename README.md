@@ -42,9 +42,9 @@ ending says:
 
 ## The rules
 
-What's under **Proved** holds for every case and every move. Nothing else is proved, and it rests on
-the tests. In particular, it's only tested that a click, key or touch makes the right move, and that
-the screens show the rules' answers.
+What's under **Proved** holds for every case and every move. The other rules rest on the tests. In
+particular, it's only tested that a click, key or touch makes the right move, and that the screens
+show the rules' answers.
 
 ### The party and the look
 
